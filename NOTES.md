@@ -1,0 +1,21 @@
+# Notes
+
+## Open questions
+- **What is it to run a job?** The spec doesn't say. Here a worker hands the job to the platform's
+  runner, an HTTP service that the operator names, and the job runs until that says how it ended.
+- **Is a key shared between classes?** Here it isn't. A key belongs to one class of one team, so
+  that a reindex of `orders` can't replace a backup of `orders`.
+- **May a job pass one whose key is still running?** Here it may not, since the spec gives the order
+  with no exception. The rest of that class waits too, for as long as the running job takes.
+- **When was a key "first submitted"?** Here, when it began its present wait. A replacement keeps
+  that place, and a key that comes back after its job has started goes to the end of the line.
+
+## Rules that must always hold
+1. A key has at most one job running and at most one waiting.
+2. No job starts while its class is masked. A job that started before the mask runs to its end.
+3. When jobs merge, the newest input is kept, and the merged count goes up by exactly the number
+   replaced.
+4. A class's waiting jobs start in the order in which their keys were first submitted.
+5. A job that was accepted is never lost: it runs, or a newer one with its key does.
+6. Only a team's own members and scripts can see or change its jobs and masks.
+7. One team's backlog doesn't keep the other teams from the workers.
