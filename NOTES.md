@@ -19,3 +19,8 @@
 5. A job that was accepted is never lost: it runs, or a newer one with its key does.
 6. Only a team's own members and scripts can see or change its jobs and masks.
 7. One team's backlog doesn't keep the other teams from the workers.
+
+## Other rules
+- A team's members are equals. Any of them can add an account by its name, without asking its
+  owner, and remove any member but the last.
+- To anyone outside a team, its routes answer 404.

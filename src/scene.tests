@@ -1,9 +1,28 @@
 // What the tests of the whole server share. They run it on a simulated network, disk and clock.
-import server/scenarios { TestClient, anonymous, as_user }
+import json
+import server/scenarios { Reply, TestClient, anonymous, as_user }
 import ./main
 
 pub fn with_server(scene: fn()) { scenarios.run(main.main, scene) }
 
 pub fn sign_up(name: Str) -> TestClient {
   as_user(name).with_login(anonymous().post("/join", "name={name}&password={name}+password", :form))
+}
+
+// A new team, with the client of its founder. `path` is where its routes begin.
+pub data TestTeam { founder: TestClient, path: Text }
+
+pub fn new_team(name: Str) -> TestTeam {
+  founder = sign_up(name)
+  id = founder.post("/teams", json.object().put("name", "team of {name}").finish()).text_at("id")
+  TestTeam { founder, path: "/teams/{id}" }
+}
+
+pub fn TestTeam.get(self, path: Str) -> Reply { @founder.get("{@path}{path}") }
+pub fn TestTeam.post(self, path: Str, body: Str) -> Reply { @founder.post("{@path}{path}", body) }
+pub fn TestTeam.delete(self, path: Str) -> Reply { @founder.delete("{@path}{path}") }
+
+// Returns the member's id.
+pub fn TestTeam.add_member(self, name: Str) -> Text {
+  @post("/members", json.object().put("name", name).finish()).text_at("id")
 }

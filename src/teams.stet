@@ -1,14 +1,23 @@
-// The routes for teams.
+// The routes for teams and their members.
 import error
 import json { Json }
 import server/http { Created, Request, Response, SignedIn }
 import server/verbs { Verbs }
-import ./state { database, Team, TeamName }
+import ./access
+import ./paging { Page, PageWanted, page_of }
+import ./state { database, Seat, Team, TeamName }
 
 // Each team gets its own turns at the workers, so one account can't found any number of them.
 const max_teams_founded = 20
+const max_members = 1000
 
-pub fn add_routes(edit router: http.Router<Text>) { router.write("POST /teams", found_team) }
+pub fn add_routes(edit router: http.Router<Text>) {
+  router.write("POST /teams", found_team)
+  router.read("GET /teams", list_teams)
+  router.write("POST /teams/:team/members", add_member)
+  router.read("GET /teams/:team/members", list_members)
+  router.write("DELETE /teams/:team/members/:id", remove_member)
+}
 
 data NewTeam is Json { name: TeamName }
 data TeamView is Json { id: Text, name: Text }
@@ -21,6 +30,68 @@ fn found_team(caller: SignedIn<Text>, request: Request, new: NewTeam) -> Respons
 
     id = tx.new_id()
     state.teams.insert(id, Team { name: new.name, founder: tx.user_id })
+    state.seats.insert((id, tx.user_id), Seat { since: tx.now })
     Created(TeamView { id, name: new.name }).respond()
+  })
+}
+
+fn list_teams(caller: SignedIn<Text>, request: Request, wanted: PageWanted) -> Page<TeamView> {
+  database.read(request, state => {
+    seats = state.seats.all_with_key(it => it.holder, caller.id)
+    page_of(seats.page(wanted.from, wanted.limit, ((id, _), _) => {
+      team = state.teams.get(id) else panic("a team is never removed")
+      TeamView { id, name: team.name }
+    }))
+  })
+}
+
+data NewMember is Json { name: Text }
+data MemberView is Json { id: Text, name: Text, since: Moment }
+
+fn add_member(caller: SignedIn<Text>, request: Request, team: Str, new: NewMember) -> Response {
+  database.write(request, caller, (state, tx) => {
+    insider = access.writer(state, tx, team)
+    member = tx.members.by_name(new.name)
+      else fail error.bad_request("Nobody has that name.", code: "no_such_account")
+    if state.seats.has((insider.team, member.id)) {
+      fail error.conflict("They're already in the team.", code: "already_member")
+    }
+
+    if state.seats.count_under(insider.team) >= max_members {
+      fail error.conflict("The team has too many members.", code: "too_many_members")
+    }
+
+    state.seats.insert((insider.team, member.id), Seat { since: tx.now })
+    Created(MemberView { id: member.id, name: member.name, since: tx.now }).respond()
+  })
+}
+
+fn list_members(
+  caller: SignedIn<Text>,
+  request: Request,
+  team: Str,
+  wanted: PageWanted,
+) -> Page<MemberView> {
+  accounts = database.members()
+  database.read(request, state => {
+    seats = state.seats.all().under(access.reader(state, caller, team).team)
+    page_of(seats.page(wanted.from, wanted.limit, ((_, id), seat) => {
+      member = try accounts.get(id)
+      MemberView { id, name: member.name, since: seat.since }
+    }))
+  })
+}
+
+fn remove_member(caller: SignedIn<Text>, request: Request, team: Str, id: Str) -> Response {
+  database.write(request, caller, (state, tx) => {
+    insider = access.writer(state, tx, team)
+    if not state.seats.has((insider.team, id)) { fail error.not_found() }
+    if state.seats.count_under(insider.team) == 1 {
+      fail error.conflict("A team keeps its last member.", code: "last_member")
+    }
+
+    state.seats.remove((insider.team, id))
+    tx.withhold_stored_responses(id)
+    http.empty(204)
   })
 }

@@ -1,5 +1,6 @@
+import tasks
 import server/scenarios { anonymous, kill, start }
-import ./scene { sign_up, with_server }
+import ./scene { new_team, sign_up, with_server }
 
 with scenarios
 
@@ -23,5 +24,39 @@ test "an account founds at most 20 teams, even across a crash" {
     start([])
     expect ann.post("/teams", `{"name":"Search"}`).status() == 409
     expect sign_up("bo").post("/teams", `{"name":"Search"}`).status() == 201
+  })
+}
+
+test "a member sees the team from when they're added until they're removed" {
+  with_server(() => {
+    (team, bo) = (new_team("ann"), sign_up("bo"))
+    expect bo.get("{team.path}/members").status() == 404
+    expect bo.post("{team.path}/members", `{"name":"bo"}`).status() == 404
+
+    id = team.add_member("bo")
+    expect team.post("/members", `{"name":"bo"}`).status() == 409
+    expect team.post("/members", `{"name":"nobody"}`).status() == 400
+    expect bo.get("/teams").text_at("items.0.name") == "team of ann"
+    expect bo.get("{team.path}/members").int_at("items.size") == 2
+
+    expect team.delete("/members/{id}").status() == 204
+    expect bo.get("{team.path}/members").status() == 404
+    expect bo.get("/teams").int_at("items.size") == 0
+  })
+}
+
+test "when its two members leave at once, a team keeps one" {
+  with_server(() => {
+    (team, bo) = (new_team("ann"), sign_up("bo"))
+    ann_id = team.get("/members").text_at("items.0.id")
+    bo_id = team.add_member("bo")
+    (first, second) = simulate(
+      only: [],
+      () => tasks.all(
+        () => team.delete("/members/{ann_id}").status(),
+        () => bo.delete("{team.path}/members/{bo_id}").status(),
+      ),
+    )
+    expect [first, second].sorted() == [204, 409]
   })
 }

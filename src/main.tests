@@ -1,0 +1,31 @@
+// Tests that find every route by themselves, including any that's added later.
+import server/access_test { Customer }
+import server/request_search
+import server/scenarios
+import ./scene { new_team, sign_up, with_server }
+
+with scenarios
+
+fn set_up_customer(name: Str) -> Customer {
+  team = new_team(name)
+  spare = sign_up("{name}-spare")
+  spare_id = team.add_member("{name}-spare")
+
+  Customer {
+    people: [team.founder],
+    leavers: [(spare, team.founder.new_request("DELETE", "{team.path}/members/{spare_id}", ""))],
+  }
+}
+
+test "each route keeps teams apart" {
+  set_time_limit(5m)
+
+  // A team may add any account, by its name.
+  access_test.run(with_server, set_up_customer, [
+    :shared_input("POST /teams/:team/members", "name"),
+  ])
+}
+
+test "no sequence of requests breaks a rule" (seed: request_search.Seed) {
+  request_search.run(with_server, seed, set_up_customer)
+}
