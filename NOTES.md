@@ -24,3 +24,6 @@
 - A team's members are equals. Any of them can add an account by its name, without asking its
   owner, and remove any member but the last.
 - To anyone outside a team, its routes answer 404.
+- A class has to be added before it's used, so that a mask on a mistyped name is refused.
+- A replacement has an id of its own. A request that's repeated under its `idempotency-key` isn't a
+  second job, and isn't counted as merged.

@@ -3,7 +3,7 @@
 import error
 import server/http { SignedIn }
 import server/saved_state { Tx }
-import ./state { State }
+import ./state { Class, ClassId, State }
 
 // Shows that the caller has a seat in this team. Handlers take the team's id from here.
 pub check Insider { pub readonly team: Text }
@@ -21,4 +21,11 @@ fn insider(state: State, caller_id: Str, team: Str) -> Insider {
 
   if not state.seats.has((team, caller_id)) { fail error.not_found() }
   Insider { team }
+}
+
+// Returns one of the team's classes with its id, or fails with 404.
+pub fn Insider.class(self, state: State, name: Str) -> (ClassId, Class) {
+  id: ClassId = (@team, name)
+  class = error.found(state.classes.get(id))
+  (id, class)
 }

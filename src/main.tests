@@ -10,6 +10,10 @@ fn set_up_customer(name: Str) -> Customer {
   team = new_team(name)
   spare = sign_up("{name}-spare")
   spare_id = team.add_member("{name}-spare")
+  team.add_class("{name}-reindex")
+  for key in ["a", "b", "b"] {
+    _ = team.submit("{name}-reindex", "{name}-{key}", "{name}'s input")
+  }
 
   Customer {
     people: [team.founder],

@@ -26,3 +26,20 @@ pub fn TestTeam.delete(self, path: Str) -> Reply { @founder.delete("{@path}{path
 pub fn TestTeam.add_member(self, name: Str) -> Text {
   @post("/members", json.object().put("name", name).finish()).text_at("id")
 }
+
+pub fn TestTeam.add_class(self, name: Str) {
+  expect @post("/classes", json.object().put("name", name).finish()).status() == 201
+}
+
+pub fn TestTeam.submit(self, class: Str, key: Str, input: Str = "") -> Reply {
+  @post("/classes/{class}/jobs", json.object().put("key", key).put("input", input).finish())
+}
+
+// Returns each waiting job as "KEY=INPUT+MERGED", in the order of the line.
+pub fn TestTeam.waiting(self, class: Str) -> List<Text> {
+  page = @get("/classes/{class}/waiting")
+  List.filled_by(page.int_at("items.size"), i => {
+    (key, input) = (page.text_at("items.{i}.key"), page.text_at("items.{i}.input"))
+    "{key}={input}+{page.int_at("items.{i}.merged")}"
+  })
+}

@@ -1,4 +1,5 @@
 // The stored data, and the rules that every change to it has to follow.
+import json { RawJson }
 import server/saved_state { Tx }
 import server/store
 
@@ -19,11 +20,42 @@ pub SeatIndexes is store.Indexes<(Text, Text), Seat> {
   fn add_keys(edit self, id: (Text, Text), _seat: Seat) { @holder.add(id.1) }
 }
 
+pub type ClassId = (Text, Text)      // team and class
+pub type KeyId = (Text, Text, Text)  // team, class and key
+
+// A class numbers the places in its line as a ticket machine does. `places` is how many it has
+// given out, and `merged` is how many of its jobs have been replaced.
+pub data Class { places: Int = 0, merged: Int = 0 }
+
+// `input` is JSON, and `merged` is how many earlier jobs this one stands for.
+pub data Job {
+  id: Text,
+  input: Text,
+  submitted_at: Moment,
+  first_submitted_at: Moment,
+  place: Int,
+  merged: Int,
+}
+
+pub fn Job.input_json(self) -> RawJson {
+  RawJson.read_json(@input) else panic("an input was JSON when it was submitted")
+}
+
+pub data WaitingIndexes { line: store.Index<(Text, Text, Int)> }
+
+pub WaitingIndexes is store.Indexes<KeyId, Job> {
+  fn add_keys(edit self, id: KeyId, job: Job) { @line.add_unique((id.0, id.1, job.place)) }
+}
+
 pub type State {
   pub teams: store.Table<Text, Team, store.InMemory, TeamIndexes> = store.Table(),
 
   // By team and holder.
   pub seats: store.Table<(Text, Text), Seat, store.InMemory, SeatIndexes> = store.Table(),
+  pub classes: store.Table<ClassId, Class> = store.Table(),
+
+  // A key has one row at most, so it can't have two jobs waiting.
+  pub waiting: store.Table<KeyId, Job, store.InMemory, WaitingIndexes> = store.Table(),
 }
 
 pub State is store.Tables
@@ -35,7 +67,7 @@ pub State is saved_state.Stored {
 
   fn rules(before: State, after: State, edit tx: Tx) {
     // A new table won't compile until it's listed here.
-    State { teams, seats } = after
+    State { teams, seats, classes, waiting } = after
 
     tx.guard_rule("a team stays as it was founded", teams.all_old_rows(before.teams, _ => false))
 
@@ -44,5 +76,36 @@ pub State is saved_state.Stored {
     })
 
     tx.guard_rule("only a team's members decide who is in it", seated_by_members)
+
+    changed_by_insiders = classes.all_changes(before.classes, ((team, _), _, _) => {
+      before.seats.has((team, tx.user_id))
+    })
+      and waiting.all_changes(before.waiting, ((team, _, _), _, _) => {
+        before.seats.has((team, tx.user_id))
+      })
+
+    tx.guard_rule("only a team changes its classes and submits its jobs", changed_by_insiders)
+
+    merges_are_counted = waiting.all_changes(
+      before.waiting,
+      ((team, name, _), old_job, new_job) => {
+        job = new_job else return true
+        old_class = before.classes.get((team, name)) else return false
+        class = classes.get((team, name)) else return false
+        if old_job is some(replaced) {
+          job.merged == replaced.merged + 1 and class.merged == old_class.merged + 1
+        } else {
+          job.merged == 0 and class.merged == old_class.merged
+        }
+      },
+    )
+    tx.guard_rule("the merged counts go up by the number of jobs replaced", merges_are_counted)
+
+    places_are_kept = waiting.all_changes(before.waiting, ((team, name, _), old_job, new_job) => {
+      job = new_job else return true
+      job.place == (old_job?.place else before.classes.get((team, name))?.places)
+    })
+
+    tx.guard_rule("a new key joins the end of the line, and keeps its place", places_are_kept)
   }
 }

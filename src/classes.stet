@@ -1,0 +1,143 @@
+// The routes for a team's classes and the jobs in them.
+import error
+import json { Json, RawJson }
+import server/http { Accepted, Created, Request, Response, SignedIn }
+import server/verbs { Verbs }
+import ./access
+import ./line
+import ./paging { Page, PageWanted, page_of }
+import ./state { Class, database, Job, KeyId }
+
+const max_classes = 1000
+const max_waiting_jobs = 50_000
+const max_input_bytes = 8192
+
+pub fn add_routes(edit router: http.Router<Text>) {
+  router.write("POST /teams/:team/classes", add_class)
+  router.read("GET /teams/:team/classes", list_classes)
+  router.read("GET /teams/:team/classes/:class", show_class)
+  router.write("POST /teams/:team/classes/:class/jobs", submit_job)
+  router.read("GET /teams/:team/classes/:class/waiting", list_waiting)
+}
+
+// ## Classes
+
+type ClassName = Text
+  where 1 <= it.size <= 64 and it.bytes.all(byte => byte is 'a'..='z' | '0'..='9' | '-' | '_'),
+    "must be 1 to 64 lowercase letters, digits, hyphens or underscores"
+
+data NewClass is Json { name: ClassName }
+data ClassView is Json { name: Text, submitted: Int, merged: Int, waiting: Int }
+
+fn class_view(name: Str, class: Class) -> ClassView {
+  ClassView {
+    name,
+    submitted: class.places + class.merged,
+    merged: class.merged,
+    waiting: class.places,
+  }
+}
+
+// A class has to be added before it's used, or a mask with a typo would seem to work.
+fn add_class(caller: SignedIn<Text>, request: Request, team: Str, new: NewClass) -> Response {
+  database.write(request, caller, (state, tx) => {
+    insider = access.writer(state, tx, team)
+    if state.classes.has((insider.team, new.name)) {
+      fail error.conflict("The team already has that class.", code: "class_exists")
+    }
+
+    if state.classes.count_under(insider.team) >= max_classes {
+      fail error.conflict("The team has too many classes.", code: "too_many_classes")
+    }
+
+    state.classes.insert((insider.team, new.name), Class {})
+    Created(class_view(new.name, Class {})).respond()
+  })
+}
+
+fn list_classes(
+  caller: SignedIn<Text>,
+  request: Request,
+  team: Str,
+  wanted: PageWanted,
+) -> Page<ClassView> {
+  database.read(request, state => {
+    classes = state.classes.all().under(access.reader(state, caller, team).team)
+    page_of(classes.page(wanted.from, wanted.limit, ((_, name), class) => class_view(name, class)))
+  })
+}
+
+fn show_class(caller: SignedIn<Text>, request: Request, team: Str, class: Str) -> ClassView {
+  database.read(request, state => {
+    (_, found) = access.reader(state, caller, team).class(state, class)
+    class_view(class, found)
+  })
+}
+
+// ## Jobs
+
+type JobKey = Text where 1 <= it.size <= 256
+
+data NewJob is Json { key: JobKey, input: RawJson? = none }
+
+// This leaves out the input, because a reply is stored for as long as its idempotency key is.
+data Receipt is Json { id: Text, key: Text, merged: Int }
+
+fn submit_job(
+  caller: SignedIn<Text>,
+  request: Request,
+  team: Str,
+  class: Str,
+  new: NewJob,
+) -> Response {
+  input = new.input?.text() else "null"
+  if input.size > max_input_bytes {
+    fail error.new(413, "An input may have {max_input_bytes} bytes.", code: "input_too_large")
+  }
+
+  database.write(request, caller, (state, tx) => {
+    (class_id, _) = access.writer(state, tx, team).class(state, class)
+    key: KeyId = (class_id.0, class_id.1, new.key)
+    if not state.waiting.has(key) and state.waiting.count_under(class_id.0) >= max_waiting_jobs {
+      fail error.conflict("The team has too many jobs waiting.", code: "too_many_jobs")
+    }
+
+    job = line.submit(edit state, key, tx.new_id(), input, tx.now)
+    Accepted(Receipt { id: job.id, key: new.key, merged: job.merged }).respond()
+  })
+}
+
+data JobView is Json {
+  id: Text,
+  key: Text,
+  input: RawJson,
+  merged: Int,
+  first_submitted_at: Moment,
+  submitted_at: Moment,
+}
+
+fn job_view(key: Str, job: Job) -> JobView {
+  JobView {
+    id: job.id,
+    key,
+    input: job.input_json(),
+    merged: job.merged,
+    first_submitted_at: job.first_submitted_at,
+    submitted_at: job.submitted_at,
+  }
+}
+
+// Lists the jobs in the order in which they'll start.
+fn list_waiting(
+  caller: SignedIn<Text>,
+  request: Request,
+  team: Str,
+  class: Str,
+  wanted: PageWanted,
+) -> Page<JobView> {
+  database.read(request, state => {
+    (class_id, _) = access.reader(state, caller, team).class(state, class)
+    jobs = state.waiting.all_by(it => it.line).under(class_id)
+    page_of(jobs.page(wanted.from, wanted.limit, ((_, _, key), job) => job_view(key, job)))
+  })
+}

@@ -1,0 +1,102 @@
+import tasks
+import server/scenarios { power_loss, start }
+import ./scene { TestTeam, new_team, with_server }
+
+with scenarios
+
+// Returns a team whose jobs stay waiting in the class "reindex".
+fn team_that_waits(name: Str) -> TestTeam {
+  team = new_team(name)
+  team.add_class("reindex")
+  team
+}
+
+test "a class is added once, under a plain name, before it's used" {
+  with_server(() => {
+    team = new_team("ann")
+    expect team.submit("reindex", "orders").status() == 404
+    team.add_class("reindex")
+    expect team.post("/classes", `{"name":"reindex"}`).status() == 409
+    expect team.post("/classes", `{"name":"Re/index"}`).status() == 400
+    expect team.get("/classes").text_at("items.0.name") == "reindex"
+    expect team.submit("reindex", "orders").status() == 202
+  })
+}
+
+test "a job replaces the waiting job with its key, and takes its place" {
+  with_server(() => {
+    team = team_that_waits("ann")
+    for (key, input) in [("users", "1"), ("orders", "2"), ("users", "3")] {
+      _ = team.submit("reindex", key, input)
+    }
+
+    expect team.submit("reindex", "users", "4").int_at("merged") == 2
+    power_loss()
+    start([])
+
+    expect team.waiting("reindex") == ["users=4+2", "orders=2+0"]
+    class = team.get("/classes/reindex")
+    expect ["submitted", "merged", "waiting"].map(count => class.int_at(count)) == [4, 2, 2]
+  })
+}
+
+test "the same key in another class or another team is another job" {
+  with_server(() => {
+    (team, other) = (team_that_waits("ann"), team_that_waits("bo"))
+    team.add_class("backup")
+    _ = team.submit("reindex", "orders", "ours")
+    expect team.submit("backup", "orders").int_at("merged") == 0
+    expect other.submit("reindex", "orders").int_at("merged") == 0
+    expect team.waiting("reindex") == ["orders=ours+0"]
+  })
+}
+
+test "jobs that arrive at once are each counted, and the last one is kept" {
+  with_server(() => {
+    team = team_that_waits("ann")
+    counts = simulate(only: [], () => {
+      tasks.map_index(3, i => team.submit("reindex", "orders", "{i}").int_at("merged"))
+    })
+
+    expect counts.sorted() == [0, 1, 2]
+    expect counts.find(2) is some(last) and team.waiting("reindex") == ["orders={last}+2"]
+  })
+}
+
+test "a request that's repeated under its idempotency key isn't a merge" {
+  with_server(() => {
+    team = team_that_waits("ann")
+    careful = TestTeam { ..team, founder: team.founder.with_header("idempotency-key", "k") }
+    for _ in 0..2 {
+      expect careful.submit("reindex", "orders", "1").status() == 202
+    }
+
+    expect team.waiting("reindex") == ["orders=1+0"]
+  })
+}
+
+test "an input is any JSON of up to 8 KiB, and is kept as it was written" {
+  with_server(() => {
+    team = team_that_waits("ann")
+    _ = team.post("/classes/reindex/jobs", `{"key":"a/b","input":{"n":[1.50,1e400]}}`)
+    _ = team.post("/classes/reindex/jobs", `{"key":"bare"}`)
+    listed = team.get("/classes/reindex/waiting").body
+    expect listed.contains(`"key":"a/b","input":{"n":[1.50,1e400]}`)
+    expect listed.contains(`"key":"bare","input":null`)
+
+    // The quotes take two bytes.
+    expect team.submit("reindex", "large", "x".repeat(8190)).status() == 202
+    expect team.submit("reindex", "large", "x".repeat(8191)).status() == 413
+    expect team.submit("reindex", "").status() == 400
+  })
+}
+
+test "the waiting jobs come in pages" {
+  with_server(() => {
+    team = team_that_waits("ann")
+    for key in ["c", "a", "b"] { _ = team.submit("reindex", key) }
+    next = team.get("/classes/reindex/waiting?limit=2").text_at("next")
+    last_page = team.get("/classes/reindex/waiting?from={next}")
+    expect last_page.text_at("items.0.key") == "b" and last_page.json_at("next") == "null"
+  })
+}
