@@ -27,3 +27,6 @@
 - A class has to be added before it's used, so that a mask on a mistyped name is refused.
 - A replacement has an id of its own. A request that's repeated under its `idempotency-key` isn't a
   second job, and isn't counted as merged.
+- A mask covers one class, from its `from` up to but not including its `until`. Masks may overlap,
+  and the class reopens when the last one is over. A `from` in the past means at once.
+- Setting the server's clock back doesn't undo a mask that has begun.

@@ -5,6 +5,7 @@ import server/http { Accepted, Created, Request, Response, SignedIn }
 import server/verbs { Verbs }
 import ./access
 import ./line
+import ./masks { MaskView, mask_view }
 import ./paging { Page, PageWanted, page_of }
 import ./state { Class, database, Job, KeyId }
 
@@ -27,11 +28,21 @@ type ClassName = Text
     "must be 1 to 64 lowercase letters, digits, hyphens or underscores"
 
 data NewClass is Json { name: ClassName }
-data ClassView is Json { name: Text, submitted: Int, merged: Int, waiting: Int }
 
-fn class_view(name: Str, class: Class) -> ClassView {
+data ClassView is Json {
+  name: Text,
+  is_masked: Bool,
+  masks: List<MaskView>,
+  submitted: Int,
+  merged: Int,
+  waiting: Int,
+}
+
+fn class_view(name: Str, class: Class, now: Moment) -> ClassView {
   ClassView {
     name,
+    is_masked: class.is_masked(now),
+    masks: class.masks.map(mask_view),
     submitted: class.places + class.merged,
     merged: class.merged,
     waiting: class.places,
@@ -51,7 +62,7 @@ fn add_class(caller: SignedIn<Text>, request: Request, team: Str, new: NewClass)
     }
 
     state.classes.insert((insider.team, new.name), Class {})
-    Created(class_view(new.name, Class {})).respond()
+    Created(class_view(new.name, Class {}, tx.now)).respond()
   })
 }
 
@@ -61,16 +72,20 @@ fn list_classes(
   team: Str,
   wanted: PageWanted,
 ) -> Page<ClassView> {
+  now = Clock.now()
   database.read(request, state => {
     classes = state.classes.all().under(access.reader(state, caller, team).team)
-    page_of(classes.page(wanted.from, wanted.limit, ((_, name), class) => class_view(name, class)))
+    page_of(
+      classes.page(wanted.from, wanted.limit, ((_, name), class) => class_view(name, class, now))
+    )
   })
 }
 
 fn show_class(caller: SignedIn<Text>, request: Request, team: Str, class: Str) -> ClassView {
+  now = Clock.now()
   database.read(request, state => {
     (_, found) = access.reader(state, caller, team).class(state, class)
-    class_view(class, found)
+    class_view(class, found, now)
   })
 }
 

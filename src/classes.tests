@@ -8,6 +8,7 @@ with scenarios
 fn team_that_waits(name: Str) -> TestTeam {
   team = new_team(name)
   team.add_class("reindex")
+  _ = team.mask("reindex")
   team
 }
 

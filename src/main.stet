@@ -11,6 +11,7 @@ import server/members
 import server/saved_state
 import ./accounts
 import ./classes
+import ./masks
 import ./state { database }
 import ./teams
 
@@ -18,6 +19,7 @@ fn add_routes(edit router: http.Router<Text>) {
   accounts.add_routes(edit router)
   teams.add_routes(edit router)
   classes.add_routes(edit router)
+  masks.add_routes(edit router)
   router.health("/healthz", () => true)
 }
 

@@ -11,6 +11,7 @@ fn set_up_customer(name: Str) -> Customer {
   spare = sign_up("{name}-spare")
   spare_id = team.add_member("{name}-spare")
   team.add_class("{name}-reindex")
+  _ = team.mask("{name}-reindex")
   for key in ["a", "b", "b"] {
     _ = team.submit("{name}-reindex", "{name}-{key}", "{name}'s input")
   }

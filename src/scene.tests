@@ -1,6 +1,6 @@
 // What the tests of the whole server share. They run it on a simulated network, disk and clock.
 import json
-import server/scenarios { Reply, TestClient, anonymous, as_user }
+import server/scenarios { Reply, TestClient, anonymous, as_user, checkpoint }
 import ./main
 
 pub fn with_server(scene: fn()) { scenarios.run(main.main, scene) }
@@ -43,3 +43,13 @@ pub fn TestTeam.waiting(self, class: Str) -> List<Text> {
     "{key}={input}+{page.int_at("items.{i}.merged")}"
   })
 }
+
+// Sets a mask, whose times count from now, and returns its path within the team.
+pub fn TestTeam.mask(self, class: Str, from: Duration? = none, until: Duration? = none) -> Text {
+  now = Moment.from_ms(checkpoint().at)
+  window = Window { from: from.map(delay => now + delay), until: until.map(delay => now + delay) }
+  id = @post("/classes/{class}/masks", json.encode(window)).text_at("id")
+  "/classes/{class}/masks/{id}"
+}
+
+data Window is json.Json { from: Moment?, until: Moment? }

@@ -23,9 +23,28 @@ pub SeatIndexes is store.Indexes<(Text, Text), Seat> {
 pub type ClassId = (Text, Text)      // team and class
 pub type KeyId = (Text, Text, Text)  // team, class and key
 
+// A mask with no `until` lasts until it's lifted. `has_begun` is saved, so that a clock that's set
+// back can't reopen the class.
+pub data Mask { id: Text, from: Moment, until: Moment?, has_begun: Bool = false }
+
 // A class numbers the places in its line as a ticket machine does. `places` is how many it has
 // given out, and `merged` is how many of its jobs have been replaced.
-pub data Class { places: Int = 0, merged: Int = 0 }
+pub data Class { masks: List<Mask> = [], places: Int = 0, merged: Int = 0 }
+
+// A mask holds from its first instant, even if the timer is late, until the timer removes it.
+pub fn Class.is_masked(self, now: Moment) -> Bool {
+  @masks.any(mask => mask.has_begun or mask.from <= now)
+}
+
+pub data ClassIndexes { mask_changes: store.Due }
+
+pub ClassIndexes is store.Indexes<ClassId, Class> {
+  fn add_keys(edit self, _id: ClassId, class: Class) { @mask_changes.add(class.next_mask_change()) }
+}
+
+fn Class.next_mask_change(self) -> Moment? {
+  @masks.filter_map(mask => if mask.has_begun { mask.until } else { some(mask.from) }).min()
+}
 
 // `input` is JSON, and `merged` is how many earlier jobs this one stands for.
 pub data Job {
@@ -52,7 +71,7 @@ pub type State {
 
   // By team and holder.
   pub seats: store.Table<(Text, Text), Seat, store.InMemory, SeatIndexes> = store.Table(),
-  pub classes: store.Table<ClassId, Class> = store.Table(),
+  pub classes: store.Table<ClassId, Class, store.InMemory, ClassIndexes> = store.Table(),
 
   // A key has one row at most, so it can't have two jobs waiting.
   pub waiting: store.Table<KeyId, Job, store.InMemory, WaitingIndexes> = store.Table(),
@@ -77,14 +96,18 @@ pub State is saved_state.Stored {
 
     tx.guard_rule("only a team's members decide who is in it", seated_by_members)
 
+    // The server's own changes have no caller.
     changed_by_insiders = classes.all_changes(before.classes, ((team, _), _, _) => {
-      before.seats.has((team, tx.user_id))
+      tx.user_id == "" or before.seats.has((team, tx.user_id))
     })
-      and waiting.all_changes(before.waiting, ((team, _, _), _, _) => {
-        before.seats.has((team, tx.user_id))
-      })
 
-    tx.guard_rule("only a team changes its classes and submits its jobs", changed_by_insiders)
+    tx.guard_rule("no outsider changes a team's classes", changed_by_insiders)
+
+    submitted_by_insiders = waiting.all_changes(before.waiting, ((team, _, _), _, job) => {
+      job is none or before.seats.has((team, tx.user_id))
+    })
+
+    tx.guard_rule("only a team submits its jobs", submitted_by_insiders)
 
     merges_are_counted = waiting.all_changes(
       before.waiting,

@@ -1,0 +1,82 @@
+// Setting and lifting masks, and the timer that begins and ends them.
+import error
+import json { Json }
+import server/http { Created, Request, Response, SignedIn }
+import server/jobs
+import server/saved_state { Tx }
+import server/verbs { Verbs }
+import ./access
+import ./state { ClassId, database, Mask, State }
+
+const max_masks = 100
+
+pub fn add_routes(edit router: http.Router<Text>) {
+  router.write("POST /teams/:team/classes/:class/masks", set_mask)
+  router.write("DELETE /teams/:team/classes/:class/masks/:id", lift_mask)
+  router.background(() => {
+    jobs.when_due(database, state => state.classes.times(it => it.mask_changes), follow_the_clock)
+  })
+}
+
+data NewMask is Json { from: Moment? = none, until: Moment? = none }
+
+pub data MaskView { id: Text, from: Moment, until: Moment? }
+pub MaskView is Json { writes_null = true }
+
+pub fn mask_view(mask: Mask) -> MaskView {
+  MaskView { id: mask.id, from: mask.from, until: mask.until }
+}
+
+fn set_mask(
+  caller: SignedIn<Text>,
+  request: Request,
+  team: Str,
+  class: Str,
+  new: NewMask,
+) -> Response {
+  database.write(request, caller, (state, tx) => {
+    (class_id, found) = access.writer(state, tx, team).class(state, class)
+    mask = Mask { id: tx.new_id(), from: new.from else tx.now, until: new.until }
+    if mask.until is some(until) and (until <= mask.from or until <= tx.now) {
+      fail error.bad_request(
+        "A mask has to end in the future, after it begins.",
+        code: "bad_window",
+      )
+    }
+
+    if found.masks.size >= max_masks {
+      fail error.conflict("The class has too many masks.", code: "too_many_masks")
+    }
+
+    // Maintenance can't wait for the server to have room.
+    tx.allow_when_full()
+    save_masks(edit state, class_id, found.masks + [mask], tx.now)
+    Created(mask_view(mask)).respond()
+  })
+}
+
+fn lift_mask(caller: SignedIn<Text>, request: Request, team: Str, class: Str, id: Str) -> Response {
+  database.write(request, caller, (state, tx) => {
+    (class_id, found) = access.writer(state, tx, team).class(state, class)
+    if not found.masks.any(mask => mask.id == id) { fail error.not_found() }
+
+    tx.allow_when_full()
+    save_masks(edit state, class_id, found.masks.filter(mask => mask.id != id), tx.now)
+    http.empty(204)
+  })
+}
+
+fn follow_the_clock(edit state: State, edit tx: Tx, class_id: ClassId) {
+  class = state.classes.get(class_id) else panic("a row that's due is there")
+  tx.allow_when_full()
+  save_masks(edit state, class_id, class.masks, tx.now)
+}
+
+// Gives a class these masks, as they stand at `now`.
+fn save_masks(edit state: State, class_id: ClassId, masks: [Mask], now: Moment) {
+  var class = state.classes.get(class_id) else panic("the caller has found the class")
+  class.masks = masks
+    .filter(mask => not (mask.until is some(until) and until <= now))
+    .map(mask => Mask { ..mask, has_begun: mask.has_begun or mask.from <= now })
+  state.classes.put(class_id, class)
+}

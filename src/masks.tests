@@ -1,0 +1,90 @@
+import server/scenarios { kill, move_clock, start, wait }
+import ./scene { TestTeam, new_team, with_server }
+
+with scenarios
+
+fn with_class(scene: fn(TestTeam)) {
+  with_server(() => {
+    team = new_team("ann")
+    team.add_class("backup")
+    scene(team)
+  })
+}
+
+fn is_masked(team: TestTeam) -> Bool { team.get("/classes/backup").json_at("is_masked") == "true" }
+
+test "a mask with no times holds at once, until it's lifted" {
+  with_class(team => {
+    expect not is_masked(team)
+    mask = team.mask("backup")
+    expect is_masked(team)
+    wait(48h)
+    expect is_masked(team)
+    expect team.delete(mask).status() == 204
+    expect not is_masked(team)
+    expect team.delete(mask).status() == 404
+  })
+}
+
+test "a scheduled mask holds for its window, across a crash" {
+  with_class(team => {
+    _ = team.mask("backup", from: 60s, until: 120s)
+    kill()
+    start([])
+    wait(55s)
+    expect not is_masked(team)
+    wait(6s)
+    expect is_masked(team)
+    wait(54s)
+    expect is_masked(team)
+    wait(6s)
+    expect not is_masked(team)
+    expect team.get("/classes/backup").int_at("masks.size") == 0
+  })
+}
+
+test "a class is masked while any of its masks holds" {
+  with_class(team => {
+    _ = team.mask("backup", until: 10s)
+    longer = team.mask("backup", from: 5s, until: 1h)
+    wait(20s)
+    expect is_masked(team)
+    _ = team.delete(longer)
+    expect not is_masked(team)
+  })
+}
+
+test "setting the clock back doesn't undo a mask that has begun" {
+  with_class(team => {
+    _ = team.mask("backup", until: 1h)
+    move_clock(-2h)
+    wait(5s)
+    expect is_masked(team)
+  })
+}
+
+test "a window has to end in the future, after it begins" {
+  with_class(team => {
+    for (window, status) in [
+      (`{"until":"2027-03-01T08:00:00Z"}`, 400),
+      (`{"from":"2020-01-01T00:00:00Z","until":"2021-01-01T00:00:00Z"}`, 400),
+      (`{"from":"2030-01-01T00:00:00Z","until":"2030-01-01T00:00:00Z"}`, 400),
+      (`{"from":"tomorrow"}`, 400),
+      (`{"from":"9999-01-01T00:00:00Z"}`, 201),
+      (`{"from":"2020-01-01T00:00:00Z","until":"2027-03-01T10:01:00.0005+01:00"}`, 201),
+    ] {
+      expect team.post("/classes/backup/masks", window).status() == status
+    }
+
+    expect is_masked(team)
+    wait(62s)
+    expect not is_masked(team)
+  })
+}
+
+test "a class has at most 100 masks" {
+  with_class(team => {
+    for _ in 0..100 { _ = team.mask("backup", from: 1h) }
+    expect team.post("/classes/backup/masks", `{}`).status() == 409
+  })
+}
