@@ -36,6 +36,9 @@ data ClassView is Json {
   submitted: Int,
   merged: Int,
   waiting: Int,
+  running: Int,
+  succeeded: Int,
+  failed: Int,
 }
 
 fn class_view(name: Str, class: Class, now: Moment) -> ClassView {
@@ -45,7 +48,10 @@ fn class_view(name: Str, class: Class, now: Moment) -> ClassView {
     masks: class.masks.map(mask_view),
     submitted: class.places + class.merged,
     merged: class.merged,
-    waiting: class.places,
+    waiting: class.waiting(),
+    running: class.running(),
+    succeeded: class.succeeded,
+    failed: class.failed,
   }
 }
 

@@ -1,5 +1,5 @@
 // How a job moves through its class's line.
-import ./state { Job, KeyId, State }
+import ./state { ClassId, Job, KeyId, Outcome, Run, State }
 
 // Puts a job in its class's line, in place of the waiting job with the same key if there is one.
 pub fn submit(edit state: State, key: KeyId, id: Str, input: Str, now: Moment) -> Job {
@@ -25,4 +25,36 @@ pub fn submit(edit state: State, key: KeyId, id: Str, input: Str, now: Moment) -
   state.classes.put((key.0, key.1), class)
   state.waiting.put(key, job)
   job
+}
+
+// Returns the key of the class's job that may start now, if there is one. While the first in the
+// line waits for its key's running job to end, nothing passes it.
+pub fn next_to_start(state: State, class_id: ClassId, now: Moment) -> KeyId? {
+  class = state.classes.get(class_id) else panic("the caller has found the class")
+  if class.is_masked(now) { return none }
+
+  (key, _) = try state.waiting.find(it => it.line, (class_id.0, class_id.1, class.started))
+  if state.running.has(key) { none } else { key }
+}
+
+// Starts the class's next job and returns its key, or returns none if no job may start.
+pub fn start(edit state: State, class_id: ClassId, now: Moment) -> KeyId? {
+  key = try next_to_start(state, class_id, now)
+  job = state.waiting.get(key) else panic("the next job is waiting")
+  state.waiting.remove(key)
+  state.running.insert(key, Run { job, started_at: now })
+  _ = state.classes.update(class_id, class => { class.started += 1 })
+  key
+}
+
+// Ends the key's running job, and returns it.
+pub fn end(edit state: State, key: KeyId, outcome: Outcome) -> Job {
+  run = state.running.get(key) else panic("a job only ends once")
+  state.running.remove(key)
+  _ = state.classes.update((key.0, key.1), class => match outcome {
+    :succeeded => class.succeeded += 1
+    :failed => class.failed += 1
+  })
+
+  run.job
 }

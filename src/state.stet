@@ -28,8 +28,19 @@ pub type KeyId = (Text, Text, Text)  // team, class and key
 pub data Mask { id: Text, from: Moment, until: Moment?, has_begun: Bool = false }
 
 // A class numbers the places in its line as a ticket machine does. `places` is how many it has
-// given out, and `merged` is how many of its jobs have been replaced.
-pub data Class { masks: List<Mask> = [], places: Int = 0, merged: Int = 0 }
+// given out, and `started` is how many it has called, so it's also the place that's next. `merged`
+// is how many of its jobs have been replaced.
+pub data Class {
+  masks: List<Mask> = [],
+  places: Int = 0,
+  started: Int = 0,
+  merged: Int = 0,
+  succeeded: Int = 0,
+  failed: Int = 0,
+}
+
+pub fn Class.waiting(self) -> Int { @places - @started }
+pub fn Class.running(self) -> Int { @started - @succeeded - @failed }
 
 // A mask holds from its first instant, even if the timer is late, until the timer removes it.
 pub fn Class.is_masked(self, now: Moment) -> Bool {
@@ -66,6 +77,11 @@ pub WaitingIndexes is store.Indexes<KeyId, Job> {
   fn add_keys(edit self, id: KeyId, job: Job) { @line.add_unique((id.0, id.1, job.place)) }
 }
 
+// A job that has started, and hasn't ended.
+pub data Run { job: Job, started_at: Moment }
+
+pub type Outcome = succeeded | failed
+
 pub type State {
   pub teams: store.Table<Text, Team, store.InMemory, TeamIndexes> = store.Table(),
 
@@ -73,8 +89,9 @@ pub type State {
   pub seats: store.Table<(Text, Text), Seat, store.InMemory, SeatIndexes> = store.Table(),
   pub classes: store.Table<ClassId, Class, store.InMemory, ClassIndexes> = store.Table(),
 
-  // A key has one row at most, so it can't have two jobs waiting.
+  // A key has at most one row in each of these, so it can't have two jobs waiting or two running.
   pub waiting: store.Table<KeyId, Job, store.InMemory, WaitingIndexes> = store.Table(),
+  pub running: store.Table<KeyId, Run> = store.Table(),
 }
 
 pub State is store.Tables
@@ -86,7 +103,7 @@ pub State is saved_state.Stored {
 
   fn rules(before: State, after: State, edit tx: Tx) {
     // A new table won't compile until it's listed here.
-    State { teams, seats, classes, waiting } = after
+    State { teams, seats, classes, waiting, running } = after
 
     tx.guard_rule("a team stays as it was founded", teams.all_old_rows(before.teams, _ => false))
 
@@ -130,5 +147,36 @@ pub State is saved_state.Stored {
     })
 
     tx.guard_rule("a new key joins the end of the line, and keeps its place", places_are_kept)
+
+    none_is_lost = waiting.all_changes(before.waiting, (key, old_job, new_job) => {
+      new_job is not none or running.get(key)?.job == old_job
+    })
+
+    tx.guard_rule("a job only leaves the line by starting", none_is_lost)
+
+    runs_alone = running.all_changes(before.running, (_, old_run, new_run) => {
+      old_run is none or new_run is none or old_run?.job == new_run?.job
+    })
+
+    tx.guard_rule("no job starts while its key has one running", runs_alone)
+
+    starts_in_order = running.all_changes(before.running, (key, old_run, new_run) => {
+      (none, some(run)) = (old_run, new_run) else return true
+      before.waiting.get(key) == some(run.job)
+        and not waiting.has(key)
+        and before.classes.get((key.0, key.1))?.started == some(run.job.place)
+        and classes.get((key.0, key.1))?.started == some(run.job.place + 1)
+    })
+
+    tx.guard_rule("the job that starts is the next in its line", starts_in_order)
+
+    // This reads the masks' times itself, so that it would notice a mistake in `is_masked`.
+    starts_unmasked = running.all_changes(before.running, (key, old_run, new_run) => {
+      if old_run is not none or new_run is none { return true }
+      class = before.classes.get((key.0, key.1)) else return false
+      class.masks.all(mask => tx.now < mask.from or (mask.until is some(end) and end <= tx.now))
+    })
+
+    tx.guard_rule("no job starts while its class is masked", starts_unmasked)
   }
 }

@@ -1,0 +1,76 @@
+import ./state { Class, Mask }
+
+const reindex: ClassId = ("team", "reindex")
+const noon = Moment.from_ms(1_800_000_000_000)
+
+fn key(name: Str) -> KeyId { (reindex.0, reindex.1, name) }
+
+fn state_with(masks: List<Mask>, keys: [Str]) -> State {
+  var state = State {}
+  state.classes.insert(reindex, Class { masks })
+  for name in keys { _ = submit(edit state, key(name), name, "null", noon) }
+  state
+}
+
+test "a mask stops starts from its first instant, though no timer has marked it" {
+  state = state_with([Mask { id: "m", from: noon, until: noon + 1h }], ["a"])
+  expect next_to_start(state, reindex, noon - 1ms) == some(key("a"))
+  expect next_to_start(state, reindex, noon) is none
+  expect next_to_start(state, reindex, noon + 59m) is none
+}
+
+test "nothing passes a job whose key is still running" {
+  var state = state_with([], ["a"])
+  expect start(edit state, reindex, noon) == some(key("a"))
+  for name in ["a", "b"] { _ = submit(edit state, key(name), name, "null", noon) }
+  expect start(edit state, reindex, noon) is none
+
+  _ = end(edit state, key("a"), :failed)
+  expect start(edit state, reindex, noon) == some(key("a"))
+  expect start(edit state, reindex, noon) == some(key("b"))
+  expect start(edit state, reindex, noon) is none
+}
+
+type Key = a | b | c
+type Step = submit(Key) | start | end(Key) | mask | unmask
+
+// The model keeps every submission that hasn't started, and merges nothing until it's asked.
+test "a class agrees with a plain list of submissions" (steps: List<Step>) {
+  var state = state_with([], []), submissions = List<(Key, Text)>(), running = List<Key>()
+  var is_masked = false, merged = 0
+  for i, step in steps {
+    match step {
+      :submit(name) => {
+        earlier = submissions.count(each => each.0 == name)
+        expect submit(edit state, key(name.name), "id {i}", "{i}", noon).merged == earlier
+        submissions.push((name, "{i}"))
+        if earlier > 0 { merged += 1 }
+      }
+      :start => {
+        started = start(edit state, reindex, noon)
+        if submissions.first()?.0 is some(name) and not is_masked and not running.has(name) {
+          expect started == some(key(name.name))
+          newest = submissions.last_where(each => each.0 == name)?.1
+          expect state.running.get(key(name.name))?.job.input == newest
+          submissions.retain(each => each.0 != name)
+          running.push(name)
+        } else {
+          expect started is none
+        }
+      }
+      :end(name) => if running.has(name) {
+        _ = end(edit state, key(name.name), :succeeded)
+        running.retain(each => each != name)
+      }
+      :mask | :unmask => {
+        is_masked = step is :mask
+        masks: List<Mask> = if is_masked { [Mask { id: "m", from: noon, until: none }] } else { [] }
+        _ = state.classes.update(reindex, class => { class.masks = masks })
+      }
+    }
+
+    class = state.classes.get(reindex) else panic("it was added")
+    expect class.merged == merged and class.running() == running.size
+    expect class.waiting() == Set.of(submissions.map(each => each.0)).size
+  }
+}
