@@ -30,3 +30,6 @@
 - A mask covers one class, from its `from` up to but not including its `until`. Masks may overlap,
   and the class reopens when the last one is over. A `from` in the past means at once.
 - Setting the server's clock back doesn't undo a mask that has begun.
+- A free worker goes to the team that has the fewest, and teams that are level take turns. One team
+  gets at most a quarter of the workers, rounded up, even if the rest are idle. Within a team, the
+  class that has waited longest for a turn goes first.

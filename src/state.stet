@@ -37,6 +37,7 @@ pub data Class {
   merged: Int = 0,
   succeeded: Int = 0,
   failed: Int = 0,
+  last_turn: Text = "",  // an id from when it last got a worker, since later ids sort later
 }
 
 pub fn Class.waiting(self) -> Int { @places - @started }
@@ -47,10 +48,16 @@ pub fn Class.is_masked(self, now: Moment) -> Bool {
   @masks.any(mask => mask.has_begun or mask.from <= now)
 }
 
-pub data ClassIndexes { mask_changes: store.Due }
+pub fn Class.has_begun_mask(self) -> Bool { @masks.any(mask => mask.has_begun) }
+
+// `open` has the classes that may want a worker, by team, and then by who has waited longest.
+pub data ClassIndexes { mask_changes: store.Due, open: store.Index<(Text, Text)> }
 
 pub ClassIndexes is store.Indexes<ClassId, Class> {
-  fn add_keys(edit self, _id: ClassId, class: Class) { @mask_changes.add(class.next_mask_change()) }
+  fn add_keys(edit self, id: ClassId, class: Class) {
+    @mask_changes.add(class.next_mask_change())
+    if class.waiting() > 0 and not class.has_begun_mask() { @open.add((id.0, class.last_turn)) }
+  }
 }
 
 fn Class.next_mask_change(self) -> Moment? {
@@ -80,6 +87,13 @@ pub WaitingIndexes is store.Indexes<KeyId, Job> {
 // A job that has started, and hasn't ended.
 pub data Run { job: Job, started_at: Moment }
 
+// `working` has the jobs that each have a worker, by team.
+pub data RunIndexes { working: store.Index<Text> }
+
+pub RunIndexes is store.Indexes<KeyId, Run> {
+  fn add_keys(edit self, id: KeyId, _run: Run) { @working.add(id.0) }
+}
+
 pub type Outcome = succeeded | failed
 
 pub type State {
@@ -91,7 +105,7 @@ pub type State {
 
   // A key has at most one row in each of these, so it can't have two jobs waiting or two running.
   pub waiting: store.Table<KeyId, Job, store.InMemory, WaitingIndexes> = store.Table(),
-  pub running: store.Table<KeyId, Run> = store.Table(),
+  pub running: store.Table<KeyId, Run, store.InMemory, RunIndexes> = store.Table(),
 }
 
 pub State is store.Tables
