@@ -1,5 +1,6 @@
 // The routes for a team's classes and the jobs in them.
 import error
+import format
 import json { Json, RawJson }
 import server/http { Accepted, Created, Request, Response, SignedIn }
 import server/verbs { Verbs }
@@ -19,6 +20,7 @@ pub fn add_routes(edit router: http.Router<Text>) {
   router.read("GET /teams/:team/classes/:class", show_class)
   router.write("POST /teams/:team/classes/:class/jobs", submit_job)
   router.read("GET /teams/:team/classes/:class/waiting", list_waiting)
+  router.read("GET /teams/:team/classes/:class/running", list_running)
 }
 
 // ## Classes
@@ -160,5 +162,23 @@ fn list_waiting(
     (class_id, _) = access.reader(state, caller, team).class(state, class)
     jobs = state.waiting.all_by(it => it.line).under(class_id)
     page_of(jobs.page(wanted.from, wanted.limit, ((_, _, key), job) => job_view(key, job)))
+  })
+}
+
+data RunView is Json { job: format.Flat<JobView>, started_at: Moment }
+
+fn list_running(
+  caller: SignedIn<Text>,
+  request: Request,
+  team: Str,
+  class: Str,
+  wanted: PageWanted,
+) -> Page<RunView> {
+  database.read(request, state => {
+    (class_id, _) = access.reader(state, caller, team).class(state, class)
+    runs = state.running.all().under(class_id)
+    page_of(runs.page(wanted.from, wanted.limit, ((_, _, key), run) => {
+      RunView { job: format.Flat(job_view(key, run.job)), started_at: run.started_at }
+    }))
   })
 }

@@ -1,6 +1,7 @@
 // A service where teams submit background jobs in classes, and mask those classes for maintenance.
 // NOTES.md lists what must always hold, and `State.rules` in state.stet enforces it.
 
+import client
 import cores
 import settings
 import system
@@ -12,14 +13,17 @@ import server/saved_state
 import ./accounts
 import ./classes
 import ./masks
+import ./runner
 import ./state { database }
 import ./teams
+import ./workers { Workers }
 
 fn add_routes(edit router: http.Router<Text>) {
   accounts.add_routes(edit router)
   teams.add_routes(edit router)
   classes.add_routes(edit router)
   masks.add_routes(edit router)
+  workers.add_background_work(edit router)
   router.health("/healthz", () => true)
 }
 
@@ -35,17 +39,21 @@ pub fn main() {
 
   // Check the settings first, since opening the data may upgrade it, and that can't be undone.
   http_config.validate(host)
+  pool = Workers { count: workers.configured_count(), runner: runner.configured() }
+
   with saved_state.Store = database.open() {
     cores.each(config.core_count(port), _ => {
-      http.serve(
-        host,
-        port,
-        http_config,
-        sign_in,
-        http.coded_errors,
-        add_routes,
-        store: database.upkeep(),
-      )
+      with settings.Given = settings.give(pool), Http = client.new_pool() {
+        http.serve(
+          host,
+          port,
+          http_config,
+          sign_in,
+          http.coded_errors,
+          add_routes,
+          store: database.upkeep(),
+        )
+      }
     })
   }
 }

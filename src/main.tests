@@ -1,7 +1,7 @@
 // Tests that find every route by themselves, including any that's added later.
 import server/access_test { Customer }
 import server/request_search
-import server/scenarios
+import server/scenarios { wait }
 import ./scene { new_team, sign_up, with_server }
 
 with scenarios
@@ -11,6 +11,8 @@ fn set_up_customer(name: Str) -> Customer {
   spare = sign_up("{name}-spare")
   spare_id = team.add_member("{name}-spare")
   team.add_class("{name}-reindex")
+  _ = team.submit("{name}-reindex", "{name}-a", "{name}'s first input")
+  wait(1s)
   _ = team.mask("{name}-reindex")
   for key in ["a", "b", "b"] {
     _ = team.submit("{name}-reindex", "{name}-{key}", "{name}'s input")

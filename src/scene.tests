@@ -1,9 +1,12 @@
 // What the tests of the whole server share. They run it on a simulated network, disk and clock.
 import json
-import server/scenarios { Reply, TestClient, anonymous, as_user, checkpoint }
+import server/scenarios { Reply, TestClient, anonymous, as_user, checkpoint, peer_address }
 import ./main
 
-pub fn with_server(scene: fn()) { scenarios.run(main.main, scene) }
+pub fn with_server(scene: fn()) {
+  settings: [Str] = ["RUNNER_URL={peer_address("runner")}", "RUNNER_TOKEN=token", "WORKERS=8"]
+  scenarios.run(main.main, settings: settings, scene)
+}
 
 pub fn sign_up(name: Str) -> TestClient {
   as_user(name).with_login(anonymous().post("/join", "name={name}&password={name}+password", :form))

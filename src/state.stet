@@ -1,5 +1,5 @@
 // The stored data, and the rules that every change to it has to follow.
-import json { RawJson }
+import json { Json, RawJson }
 import server/saved_state { Tx }
 import server/store
 
@@ -95,6 +95,7 @@ pub RunIndexes is store.Indexes<KeyId, Run> {
 }
 
 pub type Outcome = succeeded | failed
+pub Outcome is Json
 
 pub type State {
   pub teams: store.Table<Text, Team, store.InMemory, TeamIndexes> = store.Table(),
@@ -114,6 +115,7 @@ pub const database = saved_state.Database<State>.new()
 
 pub State is saved_state.Stored {
   keeps_members = true
+  keeps_jobs = true
 
   fn rules(before: State, after: State, edit tx: Tx) {
     // A new table won't compile until it's listed here.

@@ -1,0 +1,41 @@
+// The platform's runner, which is the service that does the work. README.md has its protocol.
+import error
+import json { Json, RawJson }
+import web
+import server/jobs
+import ./state { Job, KeyId, Outcome }
+
+pub const call_timeout = 10m
+
+pub type Runner { api: web.Client }
+
+pub fn configured() -> Runner {
+  api = web.from_env(url: "RUNNER_URL", bearer: "RUNNER_TOKEN")
+  Runner { api: web.Client { ..api, timeout: call_timeout } }
+}
+
+data Order is Json { team: Text, class: Text, key: Text, input: RawJson, merged: Int }
+data Report is Json { outcome: Outcome }
+
+// Has the runner run the job, unless it already has. Fails if it doesn't say how the job ended.
+pub fn Runner.run(self, key: KeyId, job: Job) -> Outcome {
+  order = Order {
+    team: key.0,
+    class: key.1,
+    key: key.2,
+    input: job.input_json(),
+    merged: job.merged,
+  }
+
+  call = web.Request { method: "PUT", body: :json(json.encode(order)), max_body: 65_536 }
+  outcome_of(@api.send("/jobs/{job.id}", call))
+}
+
+// Only a report ends a job. After an error or a lost reply, the job may still be running.
+fn outcome_of(sent: web.SendResult) -> Outcome {
+  match sent {
+    :response(response) if response.status == 200 => response.parse_json<Report>().outcome
+    :response(response) if response.status == 202 => fail jobs.again_in(5s)
+    else => fail error.other("the runner didn't say how a job ended: {sent.describe()}")
+  }
+}

@@ -1,0 +1,82 @@
+// Starts jobs as workers come free, and sees each one to its end.
+//
+// The change that starts a job also adds it to a saved queue, which keeps calling the runner, even
+// after a crash, until that says how the job ended.
+import json { Json }
+import settings
+import tasks
+import server/http
+import server/jobs
+import server/rules
+import server/saved_state { Tx }
+import ./line
+import ./runner { Runner }
+import ./state { database, KeyId, Outcome, State }
+import ./turns { Turns, WorkerCount }
+
+pub data Workers { count: WorkerCount, runner: Runner }
+
+pub fn configured_count() -> WorkerCount { settings.int("WORKERS", 1, 512) else 32 }
+
+// Names a running job.
+data Assignment { team: Text, class: Text, key: Text }
+Assignment is Json { is_saved = true }
+
+fn Assignment.key_id(self) -> KeyId { (@team, @class, @key) }
+
+data Assignments {}
+
+Assignments is jobs.Queue {
+  name = "assignments"
+  Value = Assignment
+}
+
+pub fn add_background_work(edit router: http.Router<Text>) {
+  router.background(assign_workers)
+  router.background(run_assignments)
+}
+
+fn assign_workers() {
+  var turns = Turns { workers: settings.Given<Workers>.get().count }
+  while not tasks.is_canceled() {
+    now = Clock.now()
+    ready = database.watch(state => turns.next_class(state, now) is not none)
+    if not ready.key.wait_until(1m, () => ready.is_due()) { continue }
+
+    team = database.change(rules.no_caller(), (state, tx) => assign_one(edit state, edit tx, turns))
+    turns.last_team = team else continue
+  }
+}
+
+// Returns the team whose job got a worker, if any did.
+fn assign_one(edit state: State, edit tx: Tx, turns: Turns) -> Text? {
+  // A full server has to keep running jobs, since that's what makes room.
+  tx.allow_when_full()
+  (team, class, key) = try turns.give_worker(edit state, tx.new_id(), tx.now)
+  Assignments {}.add(edit tx, team, Assignment { team, class, key })
+  team
+}
+
+fn run_assignments() {
+  count = settings.Given<Workers>.get().count
+  options = jobs.Options {
+    waits: jobs.doubling(1s, 1m),
+    give_up: :not_ever,
+    max_concurrent: count,
+    max_concurrent_per_owner: count,
+    try_timeout: runner.call_timeout + 10s,
+  }
+
+  Assignments {}.run(database, :exact, call_runner, save_outcome, options)
+}
+
+fn call_runner(assignment: jobs.Job<Assignment>) -> Outcome {
+  key = assignment.value.key_id()
+  run = database.state().running.get(key) else panic("an assignment's job is running")
+  settings.Given<Workers>.get().runner.run(key, run.job)
+}
+
+fn save_outcome(edit state: State, edit tx: Tx, assignment: Assignment, outcome: Outcome) {
+  tx.allow_when_full()
+  _ = line.end(edit state, assignment.key_id(), outcome)
+}

@@ -1,0 +1,131 @@
+import server/scenarios { Peers, kill, set_peer, start, wait }
+import ./fake_runner { FakeRunner, summary }
+import ./scene { TestTeam, new_team, with_server }
+
+// The server has eight workers, so a team gets two.
+with scenarios, Peers = FakeRunner {}
+
+fn with_class(scene: fn(TestTeam)) {
+  with_server(() => {
+    team = new_team("ann")
+    team.add_class("reindex")
+    scene(team)
+  })
+}
+
+fn count(team: TestTeam, name: Str) -> Int { team.get("/classes/reindex").int_at(name) }
+
+test "a job of an open class runs at once, and its outcome is counted" {
+  with_class(team => {
+    id = team.submit("reindex", "orders", "good").text_at("id")
+    _ = team.submit("reindex", "users", "bad")
+    wait(100ms)
+    expect summary(Peers.jobs) == ["orders=good", "users=bad"]
+    expect Peers.jobs[0].id == id and Peers.jobs[0].class == "reindex"
+    expect team.path == "/teams/{Peers.jobs[0].team}"
+    expect team.get("/classes/reindex/running").text_at("items.0.id") == id
+    expect count(team, "running") == 2
+
+    wait(11s)
+    expect ["running", "succeeded", "failed"].map(name => count(team, name)) == [0, 1, 1]
+  })
+}
+
+test "when a window closes, the newest job of each key starts, in the order of the keys" {
+  with_class(team => {
+    _ = team.mask("reindex", until: 1m)
+    for i, key in ["c", "a", "c", "d", "b", "a", "c"] { _ = team.submit("reindex", key, "{i}") }
+    wait(59s)
+    expect Peers.jobs.is_empty()
+
+    wait(30s)
+    expect summary(Peers.jobs) == ["c=6", "a=5", "d=3", "b=4"]
+    expect count(team, "merged") == 3 and count(team, "succeeded") == 4
+  })
+}
+
+test "a job that started before a mask runs to its end, and the next one waits" {
+  with_class(team => {
+    _ = team.submit("reindex", "orders", "1")
+    wait(1s)
+    mask = team.mask("reindex")
+    _ = team.submit("reindex", "orders", "2")
+    wait(1m)
+    expect count(team, "succeeded") == 1 and team.waiting("reindex") == ["orders=2+0"]
+
+    _ = team.delete(mask)
+    wait(100ms)
+    expect summary(Peers.jobs) == ["orders=1", "orders=2"]
+  })
+}
+
+test "a mask on one class doesn't stop another" {
+  with_class(team => {
+    team.add_class("backup")
+    _ = team.mask("reindex")
+    for class in ["reindex", "backup"] { _ = team.submit(class, "orders", class) }
+    wait(1s)
+    expect summary(Peers.jobs) == ["orders=backup"]
+  })
+}
+
+test "jobs that arrive while their key is running merge behind it" {
+  with_class(team => {
+    for input in ["1", "2", "3"] {
+      _ = team.submit("reindex", "orders", input)
+      wait(1s)
+    }
+
+    expect summary(Peers.jobs) == ["orders=1"] and team.waiting("reindex") == ["orders=3+1"]
+    wait(10s)
+    expect summary(Peers.jobs) == ["orders=1", "orders=3"]
+  })
+}
+
+test "a team with a backlog doesn't hold up another" {
+  with_class(team => {
+    for i in 0..20 { _ = team.submit("reindex", "{i}") }
+    other = new_team("bo")
+    other.add_class("report")
+    _ = other.submit("report", "march")
+    wait(100ms)
+    expect summary(Peers.jobs) == ["0=", "1=", "march="]
+  })
+}
+
+test "after a crash, a running job keeps its key until the runner reports its end" {
+  with_class(team => {
+    _ = team.submit("reindex", "orders", "1")
+    wait(1s)
+    _ = team.submit("reindex", "orders", "2")
+    kill()
+    start([])
+    wait(5s)
+    expect summary(Peers.jobs) == ["orders=1"]
+    wait(20s)
+    expect summary(Peers.jobs) == ["orders=1", "orders=2"] and count(team, "succeeded") == 2
+  })
+}
+
+test "an answer that isn't a report doesn't end a job" {
+  with_class(team => {
+    set_peer("runner", :status(each(200, 204, 401, 404, 500)))
+    _ = team.submit("reindex", "orders")
+    wait(5m)
+    expect count(team, "running") == 1
+    set_peer("runner", :ok)
+    wait(90s)
+    expect count(team, "succeeded") == 1
+  })
+}
+
+test "a runner may answer 202, and report when it's asked again"
+    with Peers = FakeRunner { answers_early: true } {
+  with_class(team => {
+    _ = team.submit("reindex", "orders")
+    wait(9s)
+    expect count(team, "running") == 1
+    wait(7s)
+    expect count(team, "succeeded") == 1 and Peers.jobs.size == 1
+  })
+}
