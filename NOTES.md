@@ -33,3 +33,8 @@
 - A free worker goes to the team that has the fewest, and teams that are level take turns. One team
   gets at most a quarter of the workers, rounded up, even if the rest are idle. Within a team, the
   class that has waited longest for a turn goes first.
+- A job that had a worker, but hadn't reached the runner when a mask began, is held. It's still
+  listed as running, with `is_held`, and goes on ahead of the line when the class reopens.
+- A job is never given up. Until the runner reports its end, it keeps its key and its worker, and
+  the runner is asked again at least once a minute. To clear a job that's stuck, the operator has the
+  runner report it as failed. A job that failed isn't run again.

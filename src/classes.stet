@@ -165,7 +165,7 @@ fn list_waiting(
   })
 }
 
-data RunView is Json { job: format.Flat<JobView>, started_at: Moment }
+data RunView is Json { job: format.Flat<JobView>, started_at: Moment, is_held: Bool }
 
 fn list_running(
   caller: SignedIn<Text>,
@@ -178,7 +178,11 @@ fn list_running(
     (class_id, _) = access.reader(state, caller, team).class(state, class)
     runs = state.running.all().under(class_id)
     page_of(runs.page(wanted.from, wanted.limit, ((_, _, key), run) => {
-      RunView { job: format.Flat(job_view(key, run.job)), started_at: run.started_at }
+      RunView {
+        job: format.Flat(job_view(key, run.job)),
+        started_at: run.started_at,
+        is_held: run.is_held,
+      }
     }))
   })
 }

@@ -13,8 +13,8 @@ pub shared type FakeRunner { pub jobs: List<FakeJob> = [], pub answers_early: Bo
 pub FakeRunner is Peers {
   fn respond(edit self, request: PeerRequest) -> FakeResponse {
     expect request.header("authorization") == some("Bearer token")
-    ["PUT", "jobs", id] = request.route else return FakeResponse { status: 404 }
-    if not @jobs.any(job => job.id == id) {
+    [method, "jobs", id] = request.route else return FakeResponse { status: 404 }
+    if method == "PUT" and not @jobs.any(job => job.id == id) {
       @jobs.push(FakeJob {
         id,
         team: request.text_at("team"),
@@ -25,7 +25,7 @@ pub FakeRunner is Peers {
       })
     }
 
-    job = @jobs.first_where(job => job.id == id) else panic("it has begun")
+    job = @jobs.first_where(job => job.id == id) else return FakeResponse { status: 404 }
     time_left = max(job.began + job_time - request.at, 0s)
     if @answers_early and time_left > 0s { return FakeResponse { status: 202 } }
 

@@ -27,24 +27,44 @@ pub fn submit(edit state: State, key: KeyId, id: Str, input: Str, now: Moment) -
   job
 }
 
-// Returns the key of the class's job that may start now, if there is one. While the first in the
-// line waits for its key's running job to end, nothing passes it.
+// Returns the key of the class's job that may start now, if there is one. Held jobs go first.
+// While the first in the line waits for its key's running job to end, nothing passes it.
 pub fn next_to_start(state: State, class_id: ClassId, now: Moment) -> KeyId? {
   class = state.classes.get(class_id) else panic("the caller has found the class")
   if class.is_masked(now) { return none }
+  if first_held(state, class_id) is some(held) { return held }
 
   (key, _) = try state.waiting.find(it => it.line, (class_id.0, class_id.1, class.started))
   if state.running.has(key) { none } else { key }
 }
 
+fn first_held(state: State, class_id: ClassId) -> KeyId? {
+  var first: (Int, KeyId)? = none
+  for row in state.running.all().under(class_id) {
+    run = row.value()
+    if run.is_held and not (first is some((place, _)) and place < run.job.place) {
+      first = (run.job.place, row.key())
+    }
+  }
+
+  first?.1
+}
+
 // Starts the class's next job and returns its key, or returns none if no job may start.
 pub fn start(edit state: State, class_id: ClassId, now: Moment) -> KeyId? {
   key = try next_to_start(state, class_id, now)
+  if state.running.update(key, held => { held.is_held = false }) { return key }
+
   job = state.waiting.get(key) else panic("the next job is waiting")
   state.waiting.remove(key)
   state.running.insert(key, Run { job, started_at: now })
   _ = state.classes.update(class_id, class => { class.started += 1 })
   key
+}
+
+// Sets the key's running job aside until its class is open.
+pub fn hold(edit state: State, key: KeyId) {
+  if not state.running.update(key, run => { run.is_held = true }) { panic("the job is running") }
 }
 
 // Ends the key's running job, and returns it.

@@ -6,6 +6,7 @@ import server/jobs
 import ./state { Job, KeyId, Outcome }
 
 pub const call_timeout = 10m
+const max_report_bytes = 65_536
 
 pub type Runner { api: web.Client }
 
@@ -27,8 +28,14 @@ pub fn Runner.run(self, key: KeyId, job: Job) -> Outcome {
     merged: job.merged,
   }
 
-  call = web.Request { method: "PUT", body: :json(json.encode(order)), max_body: 65_536 }
+  call = web.Request { method: "PUT", body: :json(json.encode(order)), max_body: max_report_bytes }
   outcome_of(@api.send("/jobs/{job.id}", call))
+}
+
+// Like `run`, but can't set the job off. Returns none if the job has never reached the runner.
+pub fn Runner.ask_about(self, job: Job) -> Outcome? {
+  sent = @api.send("/jobs/{job.id}", web.Request { max_body: max_report_bytes })
+  if sent.status() == some(404) { none } else { outcome_of(sent) }
 }
 
 // Only a report ends a job. After an error or a lost reply, the job may still be running.

@@ -56,7 +56,8 @@ pub data ClassIndexes { mask_changes: store.Due, open: store.Index<(Text, Text)>
 pub ClassIndexes is store.Indexes<ClassId, Class> {
   fn add_keys(edit self, id: ClassId, class: Class) {
     @mask_changes.add(class.next_mask_change())
-    if class.waiting() > 0 and not class.has_begun_mask() { @open.add((id.0, class.last_turn)) }
+    has_jobs = class.waiting() > 0 or class.running() > 0
+    if has_jobs and not class.has_begun_mask() { @open.add((id.0, class.last_turn)) }
   }
 }
 
@@ -84,14 +85,17 @@ pub WaitingIndexes is store.Indexes<KeyId, Job> {
   fn add_keys(edit self, id: KeyId, job: Job) { @line.add_unique((id.0, id.1, job.place)) }
 }
 
-// A job that has started, and hasn't ended.
-pub data Run { job: Job, started_at: Moment }
+// A job that has started, and hasn't ended. It's held if a mask began before it had reached the
+// runner. It then keeps its key, but gives up its worker until the class reopens.
+pub data Run { job: Job, started_at: Moment, is_held: Bool = false }
 
 // `working` has the jobs that each have a worker, by team.
 pub data RunIndexes { working: store.Index<Text> }
 
 pub RunIndexes is store.Indexes<KeyId, Run> {
-  fn add_keys(edit self, id: KeyId, _run: Run) { @working.add(id.0) }
+  fn add_keys(edit self, id: KeyId, run: Run) {
+    if not run.is_held { @working.add(id.0) }
+  }
 }
 
 pub type Outcome = succeeded | failed
@@ -188,7 +192,8 @@ pub State is saved_state.Stored {
 
     // This reads the masks' times itself, so that it would notice a mistake in `is_masked`.
     starts_unmasked = running.all_changes(before.running, (key, old_run, new_run) => {
-      if old_run is not none or new_run is none { return true }
+      gets_worker = new_run?.is_held == some(false) and old_run?.is_held != some(false)
+      if not gets_worker { return true }
       class = before.classes.get((key.0, key.1)) else return false
       class.masks.all(mask => tx.now < mask.from or (mask.until is some(end) and end <= tx.now))
     })

@@ -11,7 +11,7 @@ import server/rules
 import server/saved_state { Tx }
 import ./line
 import ./runner { Runner }
-import ./state { database, KeyId, Outcome, State }
+import ./state { database, Job, KeyId, Outcome, State }
 import ./turns { Turns, WorkerCount }
 
 pub data Workers { count: WorkerCount, runner: Runner }
@@ -70,13 +70,28 @@ fn run_assignments() {
   Assignments {}.run(database, :exact, call_runner, save_outcome, options)
 }
 
-fn call_runner(assignment: jobs.Job<Assignment>) -> Outcome {
+// Returns none if the job has to be held.
+fn call_runner(assignment: jobs.Job<Assignment>) -> Outcome? {
   key = assignment.value.key_id()
-  run = database.state().running.get(key) else panic("an assignment's job is running")
-  settings.Given<Workers>.get().runner.run(key, run.job)
+  (job, is_masked) = look_up(key)
+
+  // After an outage or a crash, the runner may not have the job yet. Sending it again would then
+  // begin the work, which mustn't happen under a mask that has begun since.
+  workers = settings.Given<Workers>.get()
+  if is_masked { workers.runner.ask_about(job) } else { workers.runner.run(key, job) }
 }
 
-fn save_outcome(edit state: State, edit tx: Tx, assignment: Assignment, outcome: Outcome) {
+// Returns the key's running job, and whether its class is masked.
+fn look_up(key: KeyId) -> (Job, Bool) {
+  state = database.state()
+  run = state.running.get(key) else panic("an assignment's job is running")
+  class = state.classes.get((key.0, key.1)) else panic("a class is never removed")
+  (run.job, class.is_masked(Clock.now()))
+}
+
+fn save_outcome(edit state: State, edit tx: Tx, assignment: Assignment, answer: Outcome?) {
   tx.allow_when_full()
-  _ = line.end(edit state, assignment.key_id(), outcome)
+  key = assignment.key_id()
+  outcome = answer else return line.hold(edit state, key)
+  _ = line.end(edit state, key, outcome)
 }

@@ -129,3 +129,49 @@ test "a runner may answer 202, and report when it's asked again"
     expect count(team, "succeeded") == 1 and Peers.jobs.size == 1
   })
 }
+
+test "a job that hadn't reached the runner when a mask began is held, and frees its worker" {
+  with_class(team => {
+    set_peer("runner", :down)
+    for key in ["b", "a", "c"] { _ = team.submit("reindex", key) }
+    wait(5s)
+    mask = team.mask("reindex")
+    set_peer("runner", :ok)
+    wait(1m)
+    expect Peers.jobs.is_empty()
+    expect team.get("/classes/reindex/running").json_at("items.0.is_held") == "true"
+
+    team.add_class("backup")
+    _ = team.submit("backup", "other")
+    wait(20s)
+    _ = team.delete(mask)
+    wait(30s)
+    expect summary(Peers.jobs) == ["other=", "b=", "a=", "c="] and count(team, "succeeded") == 3
+  })
+}
+
+test "a held job goes on when its class reopens, though nothing is waiting" {
+  with_class(team => {
+    set_peer("runner", :down)
+    _ = team.submit("reindex", "orders")
+    wait(1s)
+    _ = team.mask("reindex", until: 1m)
+    set_peer("runner", :ok)
+    wait(59s)
+    expect Peers.jobs.is_empty()
+    wait(15s)
+    expect count(team, "succeeded") == 1
+  })
+}
+
+test "a job that began before a mask and a crash is seen to end during the mask" {
+  with_class(team => {
+    _ = team.submit("reindex", "orders")
+    wait(1s)
+    _ = team.mask("reindex")
+    kill()
+    start([])
+    wait(20s)
+    expect count(team, "running") == 0 and count(team, "succeeded") == 1
+  })
+}
