@@ -67,14 +67,12 @@ pub fn hold(edit state: State, key: KeyId) {
   if not state.running.update(key, run => { run.is_held = true }) { panic("the job is running") }
 }
 
-// Ends the key's running job, and returns it.
-pub fn end(edit state: State, key: KeyId, outcome: Outcome) -> Job {
-  run = state.running.get(key) else panic("a job only ends once")
+// Ends the key's running job.
+pub fn end(edit state: State, key: KeyId, outcome: Outcome) {
+  if not state.running.has(key) { panic("a job only ends once") }
   state.running.remove(key)
   _ = state.classes.update((key.0, key.1), class => match outcome {
     :succeeded => class.succeeded += 1
     :failed => class.failed += 1
   })
-
-  run.job
 }

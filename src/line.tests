@@ -25,7 +25,7 @@ test "nothing passes a job whose key is still running" {
   for name in ["a", "b"] { _ = submit(edit state, key(name), name, "null", noon) }
   expect start(edit state, reindex, noon) is none
 
-  _ = end(edit state, key("a"), :failed)
+  end(edit state, key("a"), :failed)
   expect start(edit state, reindex, noon) == some(key("a"))
   expect start(edit state, reindex, noon) == some(key("b"))
   expect start(edit state, reindex, noon) is none
@@ -59,7 +59,7 @@ test "a class agrees with a plain list of submissions" (steps: List<Step>) {
         }
       }
       :end(name) => if running.has(name) {
-        _ = end(edit state, key(name.name), :succeeded)
+        end(edit state, key(name.name), :succeeded)
         running.retain(each => each != name)
       }
       :mask | :unmask => {

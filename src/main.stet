@@ -12,6 +12,7 @@ import server/members
 import server/saved_state
 import ./accounts
 import ./classes
+import ./events
 import ./masks
 import ./runner
 import ./state { database }
@@ -23,6 +24,7 @@ fn add_routes(edit router: http.Router<Text>) {
   teams.add_routes(edit router)
   classes.add_routes(edit router)
   masks.add_routes(edit router)
+  events.add_routes(edit router)
   workers.add_background_work(edit router)
   router.health("/healthz", () => true)
 }

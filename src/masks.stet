@@ -6,6 +6,7 @@ import server/jobs
 import server/saved_state { Tx }
 import server/verbs { Verbs }
 import ./access
+import ./events
 import ./state { ClassId, database, Mask, State }
 
 const max_masks = 100
@@ -72,11 +73,23 @@ fn follow_the_clock(edit state: State, edit tx: Tx, class_id: ClassId) {
   save_masks(edit state, class_id, class.masks, tx.now)
 }
 
-// Gives a class these masks, as they stand at `now`.
+// Gives a class these masks, as they stand at `now`, and tells the team what that changes.
 fn save_masks(edit state: State, class_id: ClassId, masks: [Mask], now: Moment) {
   var class = state.classes.get(class_id) else panic("the caller has found the class")
-  class.masks = masks
-    .filter(mask => not (mask.until is some(until) and until <= now))
-    .map(mask => Mask { ..mask, has_begun: mask.has_begun or mask.from <= now })
+  was_masked = class.has_begun_mask()
+  class.masks = masks.map(mask => Mask { ..mask, has_begun: mask.has_begun or mask.from <= now })
+
+  // A whole window may have passed while the server was down, and then both events are due.
+  becomes_masked = not was_masked and class.has_begun_mask()
+  class.masks.retain(mask => not (mask.until is some(until) and until <= now))
+  reopens = (was_masked or becomes_masked) and not class.has_begun_mask()
+
   state.classes.put(class_id, class)
+  if becomes_masked {
+    events.record_for_class(edit state, :class_masked, class_id, now)
+  }
+
+  if reopens {
+    events.record_for_class(edit state, :class_reopened, class_id, now)
+  }
 }

@@ -101,6 +101,17 @@ pub RunIndexes is store.Indexes<KeyId, Run> {
 pub type Outcome = succeeded | failed
 pub Outcome is Json
 
+pub type EventKind =
+  | class_masked
+  | class_reopened
+  | job_started
+  | job_held
+  | job_succeeded
+  | job_failed
+
+pub data JobMention { id: Text, key: Text, merged: Int }
+pub data Event { kind: EventKind, at: Moment, class: Text, job: JobMention? }
+
 pub type State {
   pub teams: store.Table<Text, Team, store.InMemory, TeamIndexes> = store.Table(),
 
@@ -111,6 +122,9 @@ pub type State {
   // A key has at most one row in each of these, so it can't have two jobs waiting or two running.
   pub waiting: store.Table<KeyId, Job, store.InMemory, WaitingIndexes> = store.Table(),
   pub running: store.Table<KeyId, Run, store.InMemory, RunIndexes> = store.Table(),
+
+  // By team and number.
+  pub events: store.Table<(Text, Int), Event> = store.Table(),
 }
 
 pub State is store.Tables
@@ -123,7 +137,7 @@ pub State is saved_state.Stored {
 
   fn rules(before: State, after: State, edit tx: Tx) {
     // A new table won't compile until it's listed here.
-    State { teams, seats, classes, waiting, running } = after
+    State { teams, seats, classes, waiting, running, events: _ } = after
 
     tx.guard_rule("a team stays as it was founded", teams.all_old_rows(before.teams, _ => false))
 

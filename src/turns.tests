@@ -32,7 +32,7 @@ fn Platform.drain(edit self) -> List<Text> {
   var classes = List<Text>()
   while @take_turn() is some(key) {
     classes.push("{key.0}{key.1}")
-    _ = line.end(edit @state, key, :succeeded)
+    line.end(edit @state, key, :succeeded)
   }
 
   classes

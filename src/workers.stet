@@ -9,9 +9,10 @@ import server/http
 import server/jobs
 import server/rules
 import server/saved_state { Tx }
+import ./events
 import ./line
 import ./runner { Runner }
-import ./state { database, Job, KeyId, Outcome, State }
+import ./state { database, EventKind, Job, KeyId, Outcome, State }
 import ./turns { Turns, WorkerCount }
 
 pub data Workers { count: WorkerCount, runner: Runner }
@@ -52,9 +53,10 @@ fn assign_workers() {
 fn assign_one(edit state: State, edit tx: Tx, turns: Turns) -> Text? {
   // A full server has to keep running jobs, since that's what makes room.
   tx.allow_when_full()
-  (team, class, key) = try turns.give_worker(edit state, tx.new_id(), tx.now)
-  Assignments {}.add(edit tx, team, Assignment { team, class, key })
-  team
+  key = try turns.give_worker(edit state, tx.new_id(), tx.now)
+  Assignments {}.add(edit tx, key.0, Assignment { team: key.0, class: key.1, key: key.2 })
+  events.record_for_job(edit state, :job_started, key, running_job(state, key), tx.now)
+  key.0
 }
 
 fn run_assignments() {
@@ -84,14 +86,29 @@ fn call_runner(assignment: jobs.Job<Assignment>) -> Outcome? {
 // Returns the key's running job, and whether its class is masked.
 fn look_up(key: KeyId) -> (Job, Bool) {
   state = database.state()
-  run = state.running.get(key) else panic("an assignment's job is running")
   class = state.classes.get((key.0, key.1)) else panic("a class is never removed")
-  (run.job, class.is_masked(Clock.now()))
+  (running_job(state, key), class.is_masked(Clock.now()))
 }
 
 fn save_outcome(edit state: State, edit tx: Tx, assignment: Assignment, answer: Outcome?) {
   tx.allow_when_full()
   key = assignment.key_id()
-  outcome = answer else return line.hold(edit state, key)
-  _ = line.end(edit state, key, outcome)
+  job = running_job(state, key)
+  if answer is some(outcome) {
+    line.end(edit state, key, outcome)
+  } else {
+    line.hold(edit state, key)
+  }
+
+  events.record_for_job(edit state, event_for(answer), key, job, tx.now)
+}
+
+table event_for(answer: Outcome?) -> EventKind {
+  some(:succeeded) => :job_succeeded
+  some(:failed)    => :job_failed
+  none             => :job_held
+}
+
+fn running_job(state: State, key: KeyId) -> Job {
+  state.running.get(key)?.job else panic("an assignment's job is running")
 }
