@@ -38,3 +38,4 @@
 - A job is never given up. Until the runner reports its end, it keeps its key and its worker, and
   the runner is asked again at least once a minute. To clear a job that's stuck, the operator has the
   runner report it as failed. A job that failed isn't run again.
+- Removing a member revokes the team's keys that they created, since they've seen them.

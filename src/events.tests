@@ -6,7 +6,7 @@ fn with_stream(scene: fn(TestTeam, OpenStream)) {
   with_server(() => {
     team = new_team("ann")
     team.add_class("reindex")
-    live = team.founder.stream("{team.path}/events")
+    live = team.client.stream("{team.path}/events")
     expect live.next(1s).header("event") == "connected"
     scene(team, live)
   })
@@ -17,7 +17,7 @@ fn names(live: OpenStream, time: Duration) -> List<Text> {
 }
 
 fn resume(team: TestTeam, last_id: Str) -> OpenStream {
-  team.founder.with_header("last-event-id", last_id).stream("{team.path}/events")
+  team.client.with_header("last-event-id", last_id).stream("{team.path}/events")
 }
 
 test "a team hears when its class reopens, and then of each job"

@@ -13,6 +13,7 @@ import server/saved_state
 import ./accounts
 import ./classes
 import ./events
+import ./keys
 import ./masks
 import ./runner
 import ./state { database }
@@ -22,9 +23,16 @@ import ./workers { Workers }
 fn add_routes(edit router: http.Router<Text>) {
   accounts.add_routes(edit router)
   teams.add_routes(edit router)
-  classes.add_routes(edit router)
-  masks.add_routes(edit router)
-  events.add_routes(edit router)
+  keys.add_routes(edit router)
+
+  // A team's scripts may use these routes as well as its members.
+  router.with(http.Options { caller_kinds: ["_", "team_key"] }, group => {
+    classes.add_routes(edit group)
+    masks.add_routes(edit group)
+    events.add_routes(edit group)
+  })
+
+  masks.add_timer(edit router)
   workers.add_background_work(edit router)
   router.health("/healthz", () => true)
 }

@@ -18,9 +18,16 @@ fn set_up_customer(name: Str) -> Customer {
     _ = team.submit("{name}-reindex", "{name}-{key}", "{name}'s input")
   }
 
+  (script, _) = team.new_script("{name}-script")
+  (old_script, old_key_id) = team.new_script("{name}-old-script")
+
   Customer {
-    people: [team.founder],
-    leavers: [(spare, team.founder.new_request("DELETE", "{team.path}/members/{spare_id}", ""))],
+    people: [team.client, script.client],
+    refused: [(script.client, "/teams/:team/members/*"), (script.client, "/teams/:team/keys/*")],
+    leavers: [
+      (spare, team.client.new_request("DELETE", "{team.path}/members/{spare_id}", "")),
+      (old_script.client, team.client.new_request("DELETE", "{team.path}/keys/{old_key_id}", "")),
+    ],
   }
 }
 

@@ -14,6 +14,9 @@ const max_masks = 100
 pub fn add_routes(edit router: http.Router<Text>) {
   router.write("POST /teams/:team/classes/:class/masks", set_mask)
   router.write("DELETE /teams/:team/classes/:class/masks/:id", lift_mask)
+}
+
+pub fn add_timer(edit router: http.Router<Text>) {
   router.background(() => {
     jobs.when_due(database, state => state.classes.times(it => it.mask_changes), follow_the_clock)
   })

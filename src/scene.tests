@@ -12,18 +12,18 @@ pub fn sign_up(name: Str) -> TestClient {
   as_user(name).with_login(anonymous().post("/join", "name={name}&password={name}+password", :form))
 }
 
-// A new team, with the client of its founder. `path` is where its routes begin.
-pub data TestTeam { founder: TestClient, path: Text }
+// A team, and a client that acts for it. `path` is where its routes begin.
+pub data TestTeam { client: TestClient, path: Text }
 
 pub fn new_team(name: Str) -> TestTeam {
-  founder = sign_up(name)
-  id = founder.post("/teams", json.object().put("name", "team of {name}").finish()).text_at("id")
-  TestTeam { founder, path: "/teams/{id}" }
+  client = sign_up(name)
+  id = client.post("/teams", json.object().put("name", "team of {name}").finish()).text_at("id")
+  TestTeam { client, path: "/teams/{id}" }
 }
 
-pub fn TestTeam.get(self, path: Str) -> Reply { @founder.get("{@path}{path}") }
-pub fn TestTeam.post(self, path: Str, body: Str) -> Reply { @founder.post("{@path}{path}", body) }
-pub fn TestTeam.delete(self, path: Str) -> Reply { @founder.delete("{@path}{path}") }
+pub fn TestTeam.get(self, path: Str) -> Reply { @client.get("{@path}{path}") }
+pub fn TestTeam.post(self, path: Str, body: Str) -> Reply { @client.post("{@path}{path}", body) }
+pub fn TestTeam.delete(self, path: Str) -> Reply { @client.delete("{@path}{path}") }
 
 // Returns the member's id.
 pub fn TestTeam.add_member(self, name: Str) -> Text {
@@ -56,3 +56,10 @@ pub fn TestTeam.mask(self, class: Str, from: Duration? = none, until: Duration? 
 }
 
 data Window is json.Json { from: Moment?, until: Moment? }
+
+// Creates an API key. Returns the team as a script with that key sees it, and the key's id.
+pub fn TestTeam.new_script(self, label: Str) -> (TestTeam, Text) {
+  key = @post("/keys", json.object().put("label", label).finish())
+  client = as_user(label).with_header("authorization", "Bearer {key.text_at("key")}")
+  (TestTeam { client, path: @path }, key.text_at("id"))
+}

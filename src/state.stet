@@ -13,11 +13,17 @@ pub TeamIndexes is store.Indexes<Text, Team> {
 }
 
 // Whoever has a seat in a team may act for it.
-pub data Seat { since: Moment }
-pub data SeatIndexes { holder: store.Index<Text> }
+pub data Seat { kind: SeatKind, since: Moment }
+pub type SeatKind = member | script
+
+// `members` is by team, and leaves out the scripts.
+pub data SeatIndexes { holder: store.Index<Text>, members: store.Index<Text> }
 
 pub SeatIndexes is store.Indexes<(Text, Text), Seat> {
-  fn add_keys(edit self, id: (Text, Text), _seat: Seat) { @holder.add(id.1) }
+  fn add_keys(edit self, id: (Text, Text), seat: Seat) {
+    @holder.add(id.1)
+    if seat.kind is :member { @members.add(id.0) }
+  }
 }
 
 pub type ClassId = (Text, Text)      // team and class

@@ -2,8 +2,10 @@
 import error
 import json { Json }
 import server/http { Created, Request, Response, SignedIn }
+import server/saved_state
 import server/verbs { Verbs }
 import ./access
+import ./keys
 import ./paging { Page, PageWanted, page_of }
 import ./state { database, Seat, Team, TeamName }
 
@@ -30,7 +32,7 @@ fn found_team(caller: SignedIn<Text>, request: Request, new: NewTeam) -> Respons
 
     id = tx.new_id()
     state.teams.insert(id, Team { name: new.name, founder: tx.user_id })
-    state.seats.insert((id, tx.user_id), Seat { since: tx.now })
+    state.seats.insert((id, tx.user_id), Seat { kind: :member, since: tx.now })
     Created(TeamView { id, name: new.name }).respond()
   })
 }
@@ -57,11 +59,11 @@ fn add_member(caller: SignedIn<Text>, request: Request, team: Str, new: NewMembe
       fail error.conflict("They're already in the team.", code: "already_member")
     }
 
-    if state.seats.count_under(insider.team) >= max_members {
+    if state.seats.count_by(it => it.members, insider.team) >= max_members {
       fail error.conflict("The team has too many members.", code: "too_many_members")
     }
 
-    state.seats.insert((insider.team, member.id), Seat { since: tx.now })
+    state.seats.insert((insider.team, member.id), Seat { kind: :member, since: tx.now })
     Created(MemberView { id: member.id, name: member.name, since: tx.now }).respond()
   })
 }
@@ -72,11 +74,12 @@ fn list_members(
   team: Str,
   wanted: PageWanted,
 ) -> Page<MemberView> {
-  accounts = database.members()
-  database.read(request, state => {
-    seats = state.seats.all().under(access.reader(state, caller, team).team)
+  // The accounts are read second, so that they have everyone who has a seat.
+  (saved, accounts) = (database.state(), database.members())
+  saved_state.read(request, saved, state => {
+    seats = state.seats.all_with_key(it => it.members, access.reader(state, caller, team).team)
     page_of(seats.page(wanted.from, wanted.limit, ((_, id), seat) => {
-      member = try accounts.get(id)
+      member = accounts.get(id) else panic("an account is never removed")
       MemberView { id, name: member.name, since: seat.since }
     }))
   })
@@ -85,12 +88,13 @@ fn list_members(
 fn remove_member(caller: SignedIn<Text>, request: Request, team: Str, id: Str) -> Response {
   database.write(request, caller, (state, tx) => {
     insider = access.writer(state, tx, team)
-    if not state.seats.has((insider.team, id)) { fail error.not_found() }
-    if state.seats.count_under(insider.team) == 1 {
+    if state.seats.get((insider.team, id))?.kind != some(:member) { fail error.not_found() }
+    if state.seats.count_by(it => it.members, insider.team) == 1 {
       fail error.conflict("A team keeps its last member.", code: "last_member")
     }
 
     state.seats.remove((insider.team, id))
+    keys.revoke_created_by(edit state, edit tx, insider, id)
     tx.withhold_stored_responses(id)
     http.empty(204)
   })
