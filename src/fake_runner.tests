@@ -4,7 +4,15 @@ import server/scenarios { FakeResponse, PeerRequest, Peers }
 
 pub const job_time = 10s
 
-pub data FakeJob { id: Text, team: Text, class: Text, key: Text, input: Text, began: Moment }
+pub data FakeJob {
+  id: Text,
+  team: Text,
+  class: Text,
+  key: Text,
+  input: Text,
+  began: Moment,
+  is_reported: Bool = false,
+}
 
 // `jobs` are in the order in which they began. Each takes `job_time`, and fails if its input is
 // "bad". The call stays open until the job ends, unless `answers_early` is set.
@@ -25,10 +33,11 @@ pub FakeRunner is Peers {
       })
     }
 
-    job = @jobs.first_where(job => job.id == id) else return FakeResponse { status: 404 }
+    edit job = @jobs.first_where(job => job.id == id) else return FakeResponse { status: 404 }
     time_left = max(job.began + job_time - request.at, 0s)
     if @answers_early and time_left > 0s { return FakeResponse { status: 202 } }
 
+    job.is_reported = true
     outcome = if job.input == "bad" { "failed" } else { "succeeded" }
     FakeResponse { body: json.object().put("outcome", outcome).finish(), delay_ms: time_left.ms() }
   }
