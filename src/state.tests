@@ -1,0 +1,79 @@
+// These tests break each rule in `State.rules` on purpose. The routes never do, so nothing else
+// would notice if a rule were weakened.
+import ./line
+
+const noon = Moment.from_ms(1_800_000_000_000)
+const reindex: ClassId = ("team", "reindex")
+
+fn key(name: Str) -> KeyId { (reindex.0, reindex.1, name) }
+
+fn submit(edit state: State, name: Str) {
+  _ = line.submit(edit state, key(name), "another {name}", "null", noon)
+}
+
+// Returns the rule that this edit breaks, or "". Before it, Ann's team has the key "busy" running,
+// and "first", "second" and "busy" waiting in that order, in a class with these masks.
+fn broken_rule(user_id: Str, masks: List<Mask> = [], make_edit: fn(edit State)) -> Text {
+  var before = State {}
+  before.teams.insert("team", Team { name: "Search", founder: "ann" })
+  before.seats.insert(("team", "ann"), Seat { kind: :member, since: noon })
+  before.classes.insert(reindex, Class {})
+  submit(edit before, "busy")
+  _ = line.start(edit before, reindex, noon)
+  for name in ["first", "second", "busy"] { submit(edit before, name) }
+  _ = before.classes.update(reindex, class => { class.masks = masks })
+
+  var after = copy before, tx = saved_state.fake_tx(user_id, noon)
+  make_edit(edit after)
+  saved_state.run_rules(before, after, edit tx)
+  tx.broken_rule.map(rule => "{rule}") else ""
+}
+
+// Starts a waiting job without any of the usual checks.
+fn force_start(edit state: State, name: Str) {
+  job = state.waiting.get(key(name)) else panic("it's waiting")
+  state.waiting.remove(key(name))
+  state.running.put(key(name), Run { job, started_at: noon })
+  _ = state.classes.update(reindex, class => { class.started += 1 })
+}
+
+test "an outsider can't change a team" {
+  expect broken_rule("ann", state => submit(edit state, "new")) == ""
+  expect broken_rule("bo", state => submit(edit state, "new")).contains("no outsider")
+  expect broken_rule("", state => submit(edit state, "new")).contains("only a team submits")
+  expect broken_rule("bo", state => state.seats.remove(("team", "ann"))).contains("who is in it")
+  expect broken_rule("ann", state => state.teams.remove("team")).contains("as it was founded")
+}
+
+test "a merge has to be counted once, and keep its place" {
+  expect broken_rule("ann", state => submit(edit state, "first")) == ""
+  expect broken_rule("ann", state => {
+    submit(edit state, "first")
+    _ = state.classes.update(reindex, class => { class.merged += 1 })
+  }).contains("merged counts")
+
+  expect broken_rule("ann", state => {
+    submit(edit state, "first")
+    _ = state.waiting.update(key("first"), job => { job.place = 9 })
+  }).contains("keeps its place")
+}
+
+test "a waiting job can't be dropped, passed, or started beside its key's running job" {
+  expect broken_rule("", state => force_start(edit state, "first")) == ""
+  expect broken_rule("", state => state.waiting.remove(key("first"))).contains("only leaves")
+  expect broken_rule("", state => force_start(edit state, "second")).contains("next in its line")
+  expect broken_rule("", state => force_start(edit state, "busy")).contains("has one running")
+}
+
+test "a job can't start from a mask's first instant to its last" {
+  for (from, until, is_allowed) in [
+    (1ms, 1h, true),
+    (0s, 1h, false),
+    (-1h, 1ms, false),
+    (-1h, 0s, true),
+  ] {
+    mask = Mask { id: "m", from: noon + from, until: noon + until }
+    rule = broken_rule("", [mask], state => force_start(edit state, "first"))
+    expect if is_allowed { rule == "" } else { rule.contains("masked") }
+  }
+}
