@@ -3,6 +3,10 @@ import ./state { ClassId, Job, KeyId, Outcome, Run, State }
 
 // Puts a job in its class's line, in place of the waiting job with the same key if there is one.
 pub fn submit(edit state: State, key: KeyId, id: Str, input: Str, now: Moment) -> Job {
+  // The newest job is the one that waits, and no other is touched.
+  claim state.waiting.row(key) == some(result) and result.id == id and result.input == input
+  claim state.waiting.differs_only_at((old state).waiting, key)
+
   var class = state.classes.get((key.0, key.1)) else panic("the caller has found the class")
   var job = Job {
     id,
@@ -30,24 +34,22 @@ pub fn submit(edit state: State, key: KeyId, id: Str, input: Str, now: Moment) -
 // Returns the key of the class's job that may start now, if there is one. Held jobs go first.
 // While the first in the line waits for its key's running job to end, nothing passes it.
 pub fn next_to_start(state: State, class_id: ClassId, now: Moment) -> KeyId? {
+  claim if result is some(key) { (key.0, key.1) == class_id }
+  claim if result is some(key) {
+    state.classes.row(class_id) is some(class)
+      and not class.is_masked(now)
+      and match state.running.row(key) {
+        some(run) => run.is_held
+        none => state.waiting.row(key)?.place == some(class.started)
+      }
+  }
+
   class = state.classes.get(class_id) else panic("the caller has found the class")
   if class.is_masked(now) { return none }
-  if first_held(state, class_id) is some(held) { return held }
+  for held in state.running.all_by(it => it.held).under(class_id) { return held.key() }
 
   (key, _) = try state.waiting.find(it => it.line, (class_id.0, class_id.1, class.started))
   if state.running.has(key) { none } else { key }
-}
-
-fn first_held(state: State, class_id: ClassId) -> KeyId? {
-  var first: (Int, KeyId)? = none
-  for row in state.running.all().under(class_id) {
-    run = row.value()
-    if run.is_held and not (first is some((place, _)) and place < run.job.place) {
-      first = (run.job.place, row.key())
-    }
-  }
-
-  first?.1
 }
 
 // Starts the class's next job and returns its key, or returns none if no job may start.

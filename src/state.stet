@@ -95,12 +95,12 @@ pub WaitingIndexes is store.Indexes<KeyId, Job> {
 // runner. It then keeps its key, but gives up its worker until the class reopens.
 pub data Run { job: Job, started_at: Moment, is_held: Bool = false }
 
-// `working` has the jobs that each have a worker, by team.
-pub data RunIndexes { working: store.Index<Text> }
+// `working` has the jobs that each have a worker, by team. `held` has the rest, by class and place.
+pub data RunIndexes { working: store.Index<Text>, held: store.Index<(Text, Text, Int)> }
 
 pub RunIndexes is store.Indexes<KeyId, Run> {
   fn add_keys(edit self, id: KeyId, run: Run) {
-    if not run.is_held { @working.add(id.0) }
+    if run.is_held { @held.add((id.0, id.1, run.job.place)) } else { @working.add(id.0) }
   }
 }
 
@@ -145,26 +145,34 @@ pub State is saved_state.Stored {
     // A new table won't compile until it's listed here.
     State { teams, seats, classes, waiting, running, events: _ } = after
 
-    tx.guard_rule("a team stays as it was founded", teams.all_old_rows(before.teams, _ => false))
+    teams_are_fixed = teams.all_old_rows(before.teams, _ => false)
+    kept_teams_are_fixed = tx.keeps_rule("a team stays as it was founded", teams_are_fixed)
+    proved require kept_teams_are_fixed
 
     seated_by_members = seats.all_changes(before.seats, ((team, _), _, _) => {
       before.seats.has((team, tx.user_id)) or not before.teams.has(team)
     })
 
-    tx.guard_rule("only a team's members decide who is in it", seated_by_members)
+    kept_seated_by_members =
+      tx.keeps_rule("only a team's members decide who is in it", seated_by_members)
+    proved require kept_seated_by_members
 
     // The server's own changes have no caller.
     changed_by_insiders = classes.all_changes(before.classes, ((team, _), _, _) => {
       tx.user_id == "" or before.seats.has((team, tx.user_id))
     })
 
-    tx.guard_rule("no outsider changes a team's classes", changed_by_insiders)
+    kept_changed_by_insiders =
+      tx.keeps_rule("no outsider changes a team's classes", changed_by_insiders)
+    proved require kept_changed_by_insiders
 
     submitted_by_insiders = waiting.all_changes(before.waiting, ((team, _, _), _, job) => {
       job is none or before.seats.has((team, tx.user_id))
     })
 
-    tx.guard_rule("only a team submits its jobs", submitted_by_insiders)
+    kept_submitted_by_insiders =
+      tx.keeps_rule("only a team submits its jobs", submitted_by_insiders)
+    proved require kept_submitted_by_insiders
 
     merges_are_counted = waiting.all_changes(
       before.waiting,
@@ -179,26 +187,32 @@ pub State is saved_state.Stored {
         }
       },
     )
-    tx.guard_rule("the merged counts go up by the number of jobs replaced", merges_are_counted)
+    kept_merges_are_counted =
+      tx.keeps_rule("the merged counts go up by the number of jobs replaced", merges_are_counted)
+    proved require kept_merges_are_counted
 
     places_are_kept = waiting.all_changes(before.waiting, ((team, name, _), old_job, new_job) => {
       job = new_job else return true
       job.place == (old_job?.place else before.classes.get((team, name))?.places)
     })
 
-    tx.guard_rule("a new key joins the end of the line, and keeps its place", places_are_kept)
+    kept_places_are_kept =
+      tx.keeps_rule("a new key joins the end of the line, and keeps its place", places_are_kept)
+    proved require kept_places_are_kept
 
     none_is_lost = waiting.all_changes(before.waiting, (key, old_job, new_job) => {
       new_job is not none or running.get(key)?.job == old_job
     })
 
-    tx.guard_rule("a job only leaves the line by starting", none_is_lost)
+    kept_none_is_lost = tx.keeps_rule("a job only leaves the line by starting", none_is_lost)
+    proved require kept_none_is_lost
 
     runs_alone = running.all_changes(before.running, (_, old_run, new_run) => {
       old_run is none or new_run is none or old_run?.job == new_run?.job
     })
 
-    tx.guard_rule("no job starts while its key has one running", runs_alone)
+    kept_runs_alone = tx.keeps_rule("no job starts while its key has one running", runs_alone)
+    proved require kept_runs_alone
 
     starts_in_order = running.all_changes(before.running, (key, old_run, new_run) => {
       (none, some(run)) = (old_run, new_run) else return true
@@ -208,7 +222,9 @@ pub State is saved_state.Stored {
         and classes.get((key.0, key.1))?.started == some(run.job.place + 1)
     })
 
-    tx.guard_rule("the job that starts is the next in its line", starts_in_order)
+    kept_starts_in_order =
+      tx.keeps_rule("the job that starts is the next in its line", starts_in_order)
+    proved require kept_starts_in_order
 
     // This reads the masks' times itself, so that it would notice a mistake in `is_masked`.
     starts_unmasked = running.all_changes(before.running, (key, old_run, new_run) => {
@@ -218,6 +234,7 @@ pub State is saved_state.Stored {
       class.masks.all(mask => tx.now < mask.from or (mask.until is some(end) and end <= tx.now))
     })
 
-    tx.guard_rule("no job starts while its class is masked", starts_unmasked)
+    kept_starts_unmasked = tx.keeps_rule("no job starts while its class is masked", starts_unmasked)
+    proved require kept_starts_unmasked
   }
 }
