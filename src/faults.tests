@@ -52,6 +52,7 @@ fn finish_all_jobs(team: TestTeam) {
 
 test "whatever fails, no job is lost, counted twice or run beside another of its key"
     with Peers = FakeRunner { answers_early: true } {
+  set_time_limit(5m)
   with_class(team => {
     simulate(() => {
       _ = submit_once(team, "orders", "1")
@@ -71,6 +72,7 @@ test "whatever fails, no job is lost, counted twice or run beside another of its
 }
 
 test "whatever fails, no work begins in a window, and all that waited is done after it" {
+  set_time_limit(5m)
   with_class(team => {
     from = Moment.from_ms(checkpoint().at) + 2s
     _ = team.mask("reindex", from: 2s, until: 20s)

@@ -236,5 +236,71 @@ pub State is saved_state.Stored {
 
     kept_starts_unmasked = tx.keeps_rule("no job starts while its class is masked", starts_unmasked)
     proved require kept_starts_unmasked
+
+    runs_undisturbed = running.all_changes(before.running, (_, _, _) => tx.user_id == "")
+    kept_runs_undisturbed =
+      tx.keeps_rule("no request, such as for a mask, touches a running job", runs_undisturbed)
+    proved require kept_runs_undisturbed
+
+    masks_last = classes.all_changes(before.classes, ((team, _), old_class, new_class) => {
+      masks = old_class?.masks else return true
+      class = new_class else return false
+      before.seats.has((team, tx.user_id)) or masks.all(mask => {
+        (mask.until is some(end) and end <= tx.now)
+          or class.masks.any(kept => { kept.from == mask.from and kept.until == mask.until })
+      })
+    })
+
+    kept_masks_last = tx.keeps_rule("a mask lasts until it ends or its team lifts it", masks_last)
+    proved require kept_masks_last
+
+    if not tx.skips_proof {
+      proved require if before.has_orderly_lines() { after.has_orderly_lines() }
+      proved require if before.has_orderly_lines() { nobody_is_passed(before, after) }
+    }
   }
+}
+
+// ## The order of a line
+// The rules above speak of a class's counters. These show that the counters mean what they should.
+
+// Each waiting job has a place of its own, which has been given out and hasn't been called.
+spec fn State.has_orderly_lines(self) -> Bool {
+  (every id: ClassId {
+    if @classes.row(id) is some(class) { class.started <= class.places }
+  })
+    and (every key: KeyId {
+      if @waiting.row(key) is some(job) {
+        @classes.row((key.0, key.1)) is some(class) and class.started <= job.place < class.places
+      }
+    })
+    and (every key: KeyId {
+      every other: KeyId {
+        if is_same_line(key, other) and @waiting.row(key) is some(job) {
+          @waiting.row(other)?.place != some(job.place)
+        }
+      }
+    })
+}
+
+pub proof fn a_new_server_has_orderly_lines() { claim State {}.has_orderly_lines() }
+
+// A job that starts was ahead of all that were waiting in its class, and one that arrives is
+// behind.
+spec fn nobody_is_passed(before: State, after: State) -> Bool {
+  every key: KeyId {
+    every other: KeyId {
+      if is_same_line(key, other) and before.waiting.row(other) is some(waiter) {
+        match (before.waiting.row(key), after.waiting.row(key)) {
+          (some(leaver), none) => leaver.place < waiter.place
+          (none, some(newcomer)) => waiter.place < newcomer.place
+          else => true
+        }
+      }
+    }
+  }
+}
+
+spec fn is_same_line(key: KeyId, other: KeyId) -> Bool {
+  key.0 == other.0 and key.1 == other.1 and key.2 != other.2
 }

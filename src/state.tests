@@ -77,3 +77,20 @@ test "a job can't start from a mask's first instant to its last" {
     expect if is_allowed { rule == "" } else { rule.contains("masked") }
   }
 }
+
+test "only the server ends a running job" {
+  expect broken_rule("", state => line.end(edit state, key("busy"), :succeeded)) == ""
+  expect broken_rule("ann", state => line.end(edit state, key("busy"), :failed))
+    .contains("touches a running job")
+}
+
+fn remove_masks(edit state: State) {
+  _ = state.classes.update(reindex, class => class.masks.clear())
+}
+
+test "only its team removes a mask before it ends" {
+  mask = Mask { id: "m", from: noon - 1h, until: noon + 1ms }
+  expect broken_rule("ann", [mask], remove_masks) == ""
+  expect broken_rule("", [mask], remove_masks).contains("a mask lasts")
+  expect broken_rule("", [Mask { ..mask, until: noon }], remove_masks) == ""
+}

@@ -74,6 +74,8 @@ fn run_assignments() {
 
 // Returns none if the job has to be held.
 fn call_runner(assignment: jobs.Job<Assignment>) -> Outcome? {
+  claim before Runner.run(_, sent, _) { last look_up(sent) returned (_, false) }
+
   key = assignment.value.key_id()
   (job, is_masked) = look_up(key)
 
