@@ -39,3 +39,6 @@
   the runner is asked again at least once a minute. To clear a job that's stuck, the operator has the
   runner report it as failed. A job that failed isn't run again.
 - Removing a member revokes the team's keys that they created, since they've seen them.
+- The order of starts is the order in which jobs get their workers. Jobs that are under way together
+  may reach the runner in another order, by milliseconds as a rule, or by up to a minute after an
+  outage of the runner.
