@@ -1,18 +1,16 @@
-// Each team's recent events, and the live stream of them.
+// Each team's recent events, and the route that tells of them as they happen.
 import json { Json }
-import sse
 import server/http { Request, SignedIn }
-import server/rules
 import server/updates
 import server/verbs { Verbs }
 import ./access
 import ./state { ClassId, database, Event, EventKind, Job, JobMention, KeyId, State }
 
 const events_kept = 10_000
-const batch_size = 100
+const batch_size = 500
 
 pub fn add_routes(edit router: http.Router<Text>) {
-  router.stream("GET /teams/:team/events", stream_events)
+  router.stream("GET /teams/:team/events", listen)
 }
 
 // ## Recording
@@ -38,54 +36,45 @@ fn latest_number(state: State, team: Str) -> Int {
   0
 }
 
-// ## Streaming
+// ## Listening
+
+// `after` is the `last` of the reply before. A client leaves it out to begin from now.
+data EventsWanted is http.Query { after: Size? = none }
 
 data JobView is Json { id: Text, key: Text, merged: Int }
-data EventView is Json { at: Moment, class: Text, job: JobView? }
+data EventView is Json { kind: Text, at: Moment, class: Text, job: JobView? }
 
-fn stream_events(caller: SignedIn<Text>, edit out: http.Stream, request: Request, team: Str) {
-  resumed_at = request.header("last-event-id").map(text => text.to_int() else -1)
-  updates.stream(
-    request,
-    rules.caller(caller),
-    updates.Options {},
-    edit out,
-    resumed_at,
-    () => (database.state(), database.members()),
-    (state, last_sent, batch) => {
-      next_events(state, access.reader(state, caller, team).team, edit last_sent, edit batch)
-    },
-  )
+// `missed` says that the events which followed `after` are no longer kept.
+data News is Json { items: List<EventView> = [], last: Int, missed: Bool = false }
+
+// Answers as soon as there's news, or with none after 25 seconds.
+fn listen(
+  caller: SignedIn<Text>,
+  edit out: http.Stream,
+  request: Request,
+  team: Str,
+  wanted: EventsWanted,
+) {
+  _ = updates.long_poll(request, caller.id, updates.PollOptions {}, edit out, () => {
+    state = database.state()
+    wanted.after != some(latest_number(state, access.reader(state, caller, team).team))
+  })
+
+  out.send(database.read(request, state => {
+    http.json_of(200, news(state, access.reader(state, caller, team).team, wanted.after))
+  }))
 }
 
-fn next_events(
-  state: State,
-  team: Str,
-  edit last_sent: Int?,
-  edit batch: List<sse.Event>,
-) -> updates.Next {
+fn news(state: State, team: Str, after: Int?) -> News {
   latest = latest_number(state, team)
-  position = last_sent else latest
-  is_lost = not (max(latest - events_kept, 0) <= position <= latest)
-  if last_sent is none or is_lost {
-    // This gives the client an id to resume from, even if nothing happens before it disconnects.
-    batch.push(sse.Event {
-      name: if is_lost { "missed" } else { "connected" },
-      id: "{latest}",
-      data: "\{}",
-    })
+  position = after else latest
+  if not (latest - events_kept <= position <= latest) { return News { last: latest, missed: true } }
 
-    last_sent = latest
-    return :wait
-  }
+  events = state.events.all().under(team).after((team, position)).limit(batch_size).values()
+  News { items: events.map(event_view), last: position + events.size }
+}
 
-  for row in state.events.all().under(team).after((team, position)).limit(batch_size) {
-    (number, event) = (row.key().1, row.value())
-    job = event.job.map(it => JobView { id: it.id, key: it.key, merged: it.merged })
-    view = EventView { at: event.at, class: event.class, job }
-    batch.push(sse.Event { name: event.kind.name, id: "{number}", data: json.encode(view) })
-    last_sent = number
-  }
-
-  if last_sent == some(latest) { :wait } else { :more }
+fn event_view(event: Event) -> EventView {
+  job = event.job.map(it => JobView { id: it.id, key: it.key, merged: it.merged })
+  EventView { kind: event.kind.name, at: event.at, class: event.class, job }
 }

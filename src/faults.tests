@@ -94,7 +94,6 @@ test "when a lift races with submissions, keys still start in the order they cam
   with_class(team => {
     mask = team.mask("reindex")
     for key in ["c", "a", "b"] { _ = team.submit("reindex", key, "old") }
-    live = team.client.stream("{team.path}/events")
     simulate(only: [], () => {
       _ = tasks.all(
         () => team.delete(mask),
@@ -105,8 +104,8 @@ test "when a lift races with submissions, keys still start in the order they cam
     })
 
     finish_all_jobs(team)
-    starts = live.read_for(1s).filter(event => event.header("event") == "job_started")
-    expect starts.map(event => event.text_at("job.key")).first_items(3) == ["c", "a", "b"]
+    starts = team.events(after: 0).filter(event => event.kind == "job_started")
+    expect starts.map(event => event.job?.key else "").first_items(3) == ["c", "a", "b"]
     expect Peers.jobs.last_where(job => job.key == "c")?.input == some("new")
     expect starts.size + team.get("/classes/reindex").int_at("merged") == 5
   })

@@ -1,3 +1,4 @@
+import tasks
 import server/scenarios { wait }
 import ./scene { TestTeam, new_team, sign_up, with_server }
 
@@ -7,17 +8,23 @@ test "a script submits jobs, sets masks and listens, until its key is revoked" {
   with_server(() => {
     team = new_team("ann")
     (script, id) = team.new_script("nightly")
-    live = script.client.stream("{team.path}/events")
     script.add_class("backup")
     _ = script.mask("backup")
     expect script.submit("backup", "orders", "1").status() == 202
     expect team.waiting("backup") == ["orders=1+0"]
-    expect live.read_for(1s).map(event => event.header("event")) == ["connected", "class_masked"]
+    expect script.event_kinds(after: 0) == ["class_masked"]
     expect team.get("/keys").text_at("items.0.label") == "nightly"
 
-    expect team.delete("/keys/{id}").status() == 204
+    (heard, _) = tasks.all(
+      () => script.get("/events?after=1"),
+      () => {
+        wait(1s)
+        expect team.delete("/keys/{id}").status() == 204
+      },
+    )
+
+    expect heard.status() == 404  // The wait had begun, and ends as the key loses its seat.
     expect script.submit("backup", "orders").status() == 401
-    expect live.wait_for_close(1s) is not none
   })
 }
 

@@ -63,3 +63,15 @@ pub fn TestTeam.new_script(self, label: Str) -> (TestTeam, Text) {
   client = as_user(label).with_header("authorization", "Bearer {key.text_at("key")}")
   (TestTeam { client, path: @path }, key.text_at("id"))
 }
+
+pub data HeardJob is json.Json { id: Text, key: Text, merged: Int }
+pub data HeardEvent is json.Json { kind: Text, class: Text, job: HeardJob? }
+
+// Returns the team's events that follow this number, and waits if there are none yet.
+pub fn TestTeam.events(self, after: Int) -> List<HeardEvent> {
+  json.decode<List<HeardEvent>>(@get("/events?after={after}").json_at("items"))
+}
+
+pub fn TestTeam.event_kinds(self, after: Int) -> List<Text> {
+  @events(after).map(event => event.kind)
+}
