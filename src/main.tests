@@ -1,7 +1,8 @@
 // Tests that find every route by themselves, including any that's added later.
 import server/access_test { Customer }
 import server/request_search
-import server/scenarios { wait }
+import server/scenarios { anonymous, wait }
+import server/two_worlds
 import ./scene { new_team, sign_up, with_server }
 
 with scenarios
@@ -42,4 +43,22 @@ test "each route keeps teams apart" {
 
 test "no sequence of requests breaks a rule" (seed: request_search.Seed) {
   request_search.run(with_server, seed, set_up_customer)
+}
+
+// This runs in two worlds, and Ann submits her job in only one. Then Bo and a guest try every
+// route, and the test fails if they're sent anything different.
+test "nobody else can tell that a team has a job waiting" {
+  two_worlds.run(with_server, worlds => {
+    (ann, bo) = (new_team("ann"), new_team("bo"))
+    for team in [ann, bo] {
+      team.add_class("reindex")
+      _ = team.mask("reindex")
+    }
+
+    _ = worlds.secretly(
+      owner: ann.client,
+      outsiders: [bo.client, anonymous()],
+      () => ann.submit("reindex", "orders"),
+    )
+  })
 }
