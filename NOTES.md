@@ -35,9 +35,9 @@
   class that has waited longest for a turn goes first.
 - A job that had a worker, but hadn't reached the runner when a mask began, is held. It's still
   listed as running, with `is_held`, and goes on ahead of the line when the class reopens.
-- A job is never given up. Until the runner reports its end, it keeps its key and its worker, and
-  the runner is asked again at least once a minute. To clear a job that's stuck, the operator has the
-  runner report it as failed. A job that failed isn't run again.
+- A job is never given up. Until the runner reports its end, it keeps its key and, unless it's held,
+  its worker. A call that brings no report is made again within a minute. To clear a job that's
+  stuck, the operator has the runner report it as failed. A job that failed isn't run again.
 - Removing a member revokes the team's keys that they created, since they've seen them.
 - The order of starts is the order in which jobs get their workers. Jobs that are under way together
   may reach the runner in another order, by milliseconds as a rule, or by up to a minute after an
