@@ -48,6 +48,7 @@ test "no sequence of requests breaks a rule" (seed: request_search.Seed) {
 // This runs in two worlds, and Ann submits her job in only one. Then Bo and a guest try every
 // route, and the test fails if they're sent anything different.
 test "nobody else can tell that a team has a job waiting" {
+  set_time_limit(2m)
   two_worlds.run(with_server, worlds => {
     (ann, bo) = (new_team("ann"), new_team("bo"))
     for team in [ann, bo] {
