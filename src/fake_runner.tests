@@ -10,7 +10,8 @@ pub data FakeJob {
   class: Text,
   key: Text,
   input: Text,
-  began: Moment,
+  began: MonotonicTime,
+  began_on: Moment,  // by the server's date, which a simulation may move
   is_reported: Bool = false,
 }
 
@@ -29,12 +30,13 @@ pub FakeRunner is Peers {
         class: request.text_at("class"),
         key: request.text_at("key"),
         input: request.text_at("input"),
-        began: request.at,
+        began: Clock.monotonic(),
+        began_on: request.at,
       })
     }
 
     edit job = @jobs.first_where(job => job.id == id) else return FakeResponse { status: 404 }
-    time_left = max(job.began + job_time - request.at, 0s)
+    time_left = max(job.began + job_time - Clock.monotonic(), 0s)
     if @answers_early and time_left > 0s { return FakeResponse { status: 202 } }
 
     job.is_reported = true
