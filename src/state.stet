@@ -191,6 +191,26 @@ pub State is saved_state.Stored {
       tx.keeps_rule("the merged counts go up by the number of jobs replaced", merges_are_counted)
     proved require kept_merges_are_counted
 
+    // The rules on a class's counters go by ones, so two jobs could otherwise share one step.
+    one_at_a_time = waiting.all_changes(before.waiting, (key, _, _) => {
+      waiting.all_changes(before.waiting, (other, _, _) => not is_same_line(key, other))
+    })
+
+    kept_one_at_a_time = tx.keeps_rule("a line changes by one job at a time", one_at_a_time)
+    proved require kept_one_at_a_time
+
+    only_merges_count = classes.all_changes(before.classes, (id, old_class, new_class) => {
+      replaces_none = waiting.all_changes(before.waiting, (key, old_job, new_job) => {
+        (key.0, key.1) != id or old_job is none or new_job is none
+      })
+
+      not replaces_none or (new_class?.merged else 0) == (old_class?.merged else 0)
+    })
+
+    kept_only_merges_count =
+      tx.keeps_rule("only a replacement moves a class's merged count", only_merges_count)
+    proved require kept_only_merges_count
+
     places_are_kept = waiting.all_changes(before.waiting, ((team, name, _), old_job, new_job) => {
       job = new_job else return true
       job.place == (old_job?.place else before.classes.get((team, name))?.places)
@@ -301,6 +321,6 @@ spec fn nobody_is_passed(before: State, after: State) -> Bool {
   }
 }
 
-spec fn is_same_line(key: KeyId, other: KeyId) -> Bool {
+fn is_same_line(key: KeyId, other: KeyId) -> Bool {
   key.0 == other.0 and key.1 == other.1 and key.2 != other.2
 }

@@ -58,6 +58,28 @@ test "a merge has to be counted once, and keep its place" {
   }).contains("keeps its place")
 }
 
+fn add_to_merged(edit state: State, amount: Int) {
+  _ = state.classes.update(reindex, class => { class.merged += amount })
+}
+
+test "nothing but a replacement moves a class's merged count" {
+  expect broken_rule("ann", state => add_to_merged(edit state, each(1, -1)))
+    .contains("only a replacement")
+  expect broken_rule("", state => {
+    line.end(edit state, key("busy"), :succeeded)
+    add_to_merged(edit state, 1)
+  }).contains("only a replacement")
+
+  expect broken_rule("ann", state => state.classes.insert(("team", "new"), Class { merged: 1 }))
+    .contains("only a replacement")
+
+  // Two jobs are replaced, and one is counted.
+  expect broken_rule("ann", state => {
+    for name in ["first", "second"] { submit(edit state, name) }
+    add_to_merged(edit state, -1)
+  }).contains("one job at a time")
+}
+
 test "a waiting job can't be dropped, passed, or started beside its key's running job" {
   expect broken_rule("", state => force_start(edit state, "first")) == ""
   expect broken_rule("", state => state.waiting.remove(key("first"))).contains("only leaves")
