@@ -71,10 +71,20 @@ pub fn hold(edit state: State, key: KeyId) {
 
 // Ends the key's running job.
 pub fn end(edit state: State, key: KeyId, outcome: Outcome) {
-  if not state.running.has(key) { panic("a job only ends once") }
+  claim state.classes.row((key.0, key.1)) is some(class)
+    and (old state).classes.row((key.0, key.1)) is some(was)
+    and match outcome {
+      :succeeded => class.succeeded == was.succeeded + 1
+      :failed => class.failed == was.failed + 1
+    }
+
+  run = state.running.get(key) else panic("a job only ends once")
+  if run.is_held { panic("a job that ends has a worker") }
   state.running.remove(key)
-  _ = state.classes.update((key.0, key.1), class => match outcome {
+  is_counted = state.classes.update((key.0, key.1), class => match outcome {
     :succeeded => class.succeeded += 1
     :failed => class.failed += 1
   })
+
+  if not is_counted { panic("a class is never removed") }
 }

@@ -227,6 +227,19 @@ pub State is saved_state.Stored {
     kept_none_is_lost = tx.keeps_rule("a job only leaves the line by starting", none_is_lost)
     proved require kept_none_is_lost
 
+    // A held job never reached the runner, so it can't have an outcome.
+    ends_are_counted = running.all_changes(before.running, (key, old_run, new_run) => {
+      (some(run), none) = (old_run, new_run) else return true
+      old_class = before.classes.get((key.0, key.1)) else return false
+      class = classes.get((key.0, key.1)) else return false
+      not run.is_held
+        and class.succeeded + class.failed == old_class.succeeded + old_class.failed + 1
+    })
+
+    kept_ends_are_counted =
+      tx.keeps_rule("a job only ends with a worker, and with an outcome", ends_are_counted)
+    proved require kept_ends_are_counted
+
     runs_alone = running.all_changes(before.running, (_, old_run, new_run) => {
       old_run is none or new_run is none or old_run?.job == new_run?.job
     })
@@ -245,6 +258,24 @@ pub State is saved_state.Stored {
     kept_starts_in_order =
       tx.keeps_rule("the job that starts is the next in its line", starts_in_order)
     proved require kept_starts_in_order
+
+    counts_follow_jobs = classes.all_changes(before.classes, (id, old_class, new_class) => {
+      (was, class) = (old_class else Class {}, new_class else Class {})
+      starts_none = running.all_changes(before.running, (key, old_run, _) => {
+        (key.0, key.1) != id or old_run is not none
+      })
+
+      class.waiting() - was.waiting() == waiting.count_under(id) - before.waiting.count_under(id)
+        and class.running() - was.running()
+          == running.count_under(id) - before.running.count_under(id)
+        and (class.started == was.started or not starts_none)
+        and class.succeeded >= was.succeeded
+        and class.failed >= was.failed
+    })
+
+    kept_counts_follow_jobs =
+      tx.keeps_rule("a class's counts move with its jobs", counts_follow_jobs)
+    proved require kept_counts_follow_jobs
 
     // This reads the masks' times itself, so that it would notice a mistake in `is_masked`.
     starts_unmasked = running.all_changes(before.running, (key, old_run, new_run) => {

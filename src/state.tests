@@ -11,22 +11,31 @@ fn submit(edit state: State, name: Str) {
   _ = line.submit(edit state, key(name), "another {name}", "null", noon)
 }
 
-// Returns the rule that this edit breaks, or "". Before it, Ann's team has the key "busy" running,
-// and "first", "second" and "busy" waiting in that order, in a class with these masks.
-fn broken_rule(user_id: Str, masks: List<Mask> = [], make_edit: fn(edit State)) -> Text {
-  var before = State {}
-  before.teams.insert("team", Team { name: "Search", founder: "ann" })
-  before.seats.insert(("team", "ann"), Seat { kind: :member, since: noon })
-  before.classes.insert(reindex, Class {})
-  submit(edit before, "busy")
-  _ = line.start(edit before, reindex, noon)
-  for name in ["first", "second", "busy"] { submit(edit before, name) }
-  _ = before.classes.update(reindex, class => { class.masks = masks })
+// Ann's team has the key "busy" running, and "first", "second" and "busy" waiting in that order.
+fn busy_state() -> State {
+  var state = State {}
+  state.teams.insert("team", Team { name: "Search", founder: "ann" })
+  state.seats.insert(("team", "ann"), Seat { kind: :member, since: noon })
+  state.classes.insert(reindex, Class {})
+  submit(edit state, "busy")
+  _ = line.start(edit state, reindex, noon)
+  for name in ["first", "second", "busy"] { submit(edit state, name) }
+  state
+}
 
+// Returns the rule that this edit breaks, or "".
+fn rule_broken_from(before: State, user_id: Str, make_edit: fn(edit State)) -> Text {
   var after = copy before, tx = saved_state.fake_tx(user_id, noon)
   make_edit(edit after)
   saved_state.run_rules(before, after, edit tx)
   tx.broken_rule.map(rule => "{rule}") else ""
+}
+
+// The same for an edit of `busy_state`, where the class has these masks.
+fn broken_rule(user_id: Str, masks: List<Mask> = [], make_edit: fn(edit State)) -> Text {
+  var before = busy_state()
+  _ = before.classes.update(reindex, class => { class.masks = masks })
+  rule_broken_from(before, user_id, make_edit)
 }
 
 // Starts a waiting job without any of the usual checks.
@@ -104,6 +113,33 @@ test "only the server ends a running job" {
   expect broken_rule("", state => line.end(edit state, key("busy"), :succeeded)) == ""
   expect broken_rule("ann", state => line.end(edit state, key("busy"), :failed))
     .contains("touches a running job")
+}
+
+test "a running job can't be dropped, and an outcome needs a job" {
+  expect broken_rule("", state => state.running.remove(key("busy"))).contains("with an outcome")
+  expect broken_rule("", state => {
+    state.running.remove(key("busy"))
+    _ = state.classes.update(reindex, class => { class.started -= 1 })
+  }).contains("with an outcome")
+
+  for class in [
+    Class { places: 5, started: 1 },
+    Class { places: 4, started: 1, failed: 1 },
+    Class { places: 4, started: 1, succeeded: 1, failed: -1 },
+    Class { places: 5, started: 2, succeeded: 1 },
+  ] {
+    expect broken_rule("", state => state.classes.put(reindex, class))
+      .contains("move with its jobs")
+  }
+}
+
+test "a held job can't end" {
+  var before = busy_state()
+  line.hold(edit before, key("busy"))
+  expect rule_broken_from(before, "", state => {
+    state.running.remove(key("busy"))
+    _ = state.classes.update(reindex, class => { class.failed += 1 })
+  }).contains("only ends with a worker")
 }
 
 fn remove_masks(edit state: State) {
