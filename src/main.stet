@@ -14,11 +14,15 @@ import ./accounts
 import ./classes
 import ./events
 import ./keys
+import ./line
 import ./masks
 import ./runner
 import ./state { database }
 import ./teams
 import ./workers { Workers }
+
+// A job only ends when the runner's answer is saved.
+claim never uses line.end except [workers.save_outcome]
 
 fn add_routes(edit router: http.Router<Text>) {
   accounts.add_routes(edit router)

@@ -20,6 +20,8 @@ data Report is Json { outcome: Outcome }
 
 // Has the runner run the job, unless it already has. Fails if it doesn't say how the job ended.
 pub fn Runner.run(self, key: KeyId, job: Job) -> Outcome {
+  claim if succeeds { last web.Client.send returned sent and sent.status() == some(200) }
+
   order = Order {
     team: key.0,
     class: key.1,
@@ -29,17 +31,26 @@ pub fn Runner.run(self, key: KeyId, job: Job) -> Outcome {
   }
 
   call = web.Request { method: "PUT", body: :json(json.encode(order)), max_body: max_report_bytes }
-  outcome_of(@api.send("/jobs/{job.id}", call))
+  outcome_of(@api.send(path_of(job), call))
 }
 
 // Like `run`, but can't set the job off. Returns none if the job has never reached the runner.
 pub fn Runner.ask_about(self, job: Job) -> Outcome? {
-  sent = @api.send("/jobs/{job.id}", web.Request { max_body: max_report_bytes })
+  claim before web.Client.send(_, path, call) { path == path_of(job) and call.method == "GET" }
+  claim if succeeds {
+    last web.Client.send returned sent and sent.status() == some(if result is none { 404 } else { 200 })
+  }
+
+  sent = @api.send(path_of(job), web.Request { max_body: max_report_bytes })
   if sent.status() == some(404) { none } else { outcome_of(sent) }
 }
 
+fn path_of(job: Job) -> Url { "/jobs/{job.id}" }
+
 // Only a report ends a job. After an error or a lost reply, the job may still be running.
 fn outcome_of(sent: web.SendResult) -> Outcome {
+  claim if succeeds { sent is :response(response) and response.status == 200 }
+
   match sent {
     :response(response) if response.status == 200 => response.parse_json<Report>().outcome
     :response(response) if response.status == 202 => fail jobs.again_in(5s)

@@ -76,6 +76,12 @@ fn run_assignments() {
 fn call_runner(assignment: jobs.Job<Assignment>) -> Outcome? {
   claim before Runner.run(_, sent, _) { last look_up(sent) returned (_, false) }
 
+  // The answer is the runner's own.
+  claim if succeeds {
+    (last Runner.run returned outcome and result == some(outcome))
+      or (last Runner.ask_about returned answer and result == answer)
+  }
+
   key = assignment.value.key_id()
   (job, is_masked) = look_up(key)
 
@@ -93,6 +99,8 @@ fn look_up(key: KeyId) -> (Job, Bool) {
 }
 
 fn save_outcome(edit state: State, edit tx: Tx, assignment: Assignment, answer: Outcome?) {
+  claim before line.end(_, ended, outcome) { ended == assignment.key_id() and answer == some(outcome) }
+
   tx.allow_when_full()
   key = assignment.key_id()
   job = running_job(state, key)
