@@ -113,6 +113,9 @@ fn submit_job(
   class: Str,
   new: NewJob,
 ) -> Response {
+  claim before Job.new(_, saved_input, _, _) { saved_input == (new.input?.text() else "null") }
+  claim before line.submit(_, saved_key, _, _, _) { saved_key == (team, class, new.key) }
+
   input = new.input?.text() else "null"
   if input.size > max_input_bytes {
     fail error.new(413, "An input may have {max_input_bytes} bytes.", code: "input_too_large")

@@ -8,15 +8,7 @@ pub fn submit(edit state: State, key: KeyId, id: Str, input: Str, now: Moment) -
   claim state.waiting.differs_only_at((old state).waiting, key)
 
   var class = state.classes.get((key.0, key.1)) else panic("the caller has found the class")
-  var job = Job {
-    id,
-    input,
-    submitted_at: now,
-    first_submitted_at: now,
-    place: class.places,
-    merged: 0,
-  }
-
+  var job = Job(id, input, now, class.places)
   if state.waiting.get(key) is some(replaced) {
     job.first_submitted_at = replaced.first_submitted_at
     job.place = replaced.place

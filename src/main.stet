@@ -17,9 +17,12 @@ import ./keys
 import ./line
 import ./masks
 import ./runner
-import ./state { database }
+import ./state { database, Job }
 import ./teams
 import ./workers { Workers }
+
+// Every job comes from a request to submit it.
+claim never uses Job.new except [classes.submit_job]
 
 // A job only ends when the runner's answer is saved.
 claim never uses line.end except [workers.save_outcome]

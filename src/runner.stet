@@ -20,7 +20,21 @@ data Report is Json { outcome: Outcome }
 
 // Has the runner run the job, unless it already has. Fails if it doesn't say how the job ended.
 pub fn Runner.run(self, key: KeyId, job: Job) -> Outcome {
-  claim if succeeds { last web.Client.send returned sent and sent.status() == some(200) }
+  claim before web.Client.send(_, path, call) {
+    path == path_of(job)
+      and call.method == "PUT"
+      and call.body is :json(body)
+      and last json.encode<Order>(order) returned text
+      and identical(body, text)
+      and (order.team, order.class, order.key) == key
+      and order.merged == job.merged
+      and RawJson.read_json(job.input) is some(input)
+      and identical(order.input, input)
+  }
+
+  claim if succeeds {
+    last web.Client.send returned sent and sent.status() == some(200)
+  }
 
   order = Order {
     team: key.0,
@@ -38,7 +52,8 @@ pub fn Runner.run(self, key: KeyId, job: Job) -> Outcome {
 pub fn Runner.ask_about(self, job: Job) -> Outcome? {
   claim before web.Client.send(_, path, call) { path == path_of(job) and call.method == "GET" }
   claim if succeeds {
-    last web.Client.send returned sent and sent.status() == some(if result is none { 404 } else { 200 })
+    last web.Client.send returned sent
+      and sent.status() == some(if result is none { 404 } else { 200 })
   }
 
   sent = @api.send(path_of(job), web.Request { max_body: max_report_bytes })

@@ -71,14 +71,21 @@ fn Class.next_mask_change(self) -> Moment? {
   @masks.filter_map(mask => if mask.has_begun { mask.until } else { some(mask.from) }).min()
 }
 
-// `input` is JSON, and `merged` is how many earlier jobs this one stands for.
-pub data Job {
-  id: Text,
-  input: Text,
-  submitted_at: Moment,
-  first_submitted_at: Moment,
-  place: Int,
-  merged: Int,
+// `input` is JSON, and `merged` is how many earlier jobs this one stands for. What was submitted is
+// read-only, so a job can't keep an earlier one's input and pass for new.
+pub type Job {
+  pub readonly id: Text,
+  pub readonly input: Text,
+  pub readonly submitted_at: Moment,
+  pub first_submitted_at: Moment,
+  pub place: Int,
+  pub merged: Int,
+}
+
+pub Job is store.Row
+
+pub fn Job.new(id: Str, input: Str, now: Moment, place: Int) -> Job {
+  Job { id, input, submitted_at: now, first_submitted_at: now, place, merged: 0 }
 }
 
 pub fn Job.input_json(self) -> RawJson {
@@ -173,6 +180,25 @@ pub State is saved_state.Stored {
     kept_submitted_by_insiders =
       tx.keeps_rule("only a team submits its jobs", submitted_by_insiders)
     proved require kept_submitted_by_insiders
+
+    // Only the route that submits a job can make one (main.stet), so this has its request's input.
+    newest_is_kept = waiting.all_changes(before.waiting, (_, old_job, new_job) => {
+      job = new_job else return true
+      job.submitted_at == tx.now
+        and job.first_submitted_at == (old_job?.first_submitted_at else tx.now)
+    })
+
+    kept_newest_is_kept =
+      tx.keeps_rule("the job that waits is the one just submitted", newest_is_kept)
+    proved require kept_newest_is_kept
+
+    // The runner runs an id only once. A proof doesn't know that `new_id` gives later ids.
+    ids_are_new = waiting.all_changes(before.waiting, (key, old_job, new_job) => {
+      job = new_job else return true
+      (old_job?.id else before.running.get(key)?.job.id else "") < job.id
+    })
+
+    tx.guard_rule("a job has a later id than the one before it", ids_are_new)
 
     merges_are_counted = waiting.all_changes(
       before.waiting,

@@ -7,8 +7,8 @@ const reindex: ClassId = ("team", "reindex")
 
 fn key(name: Str) -> KeyId { (reindex.0, reindex.1, name) }
 
-fn submit(edit state: State, name: Str) {
-  _ = line.submit(edit state, key(name), "another {name}", "null", noon)
+fn submit(edit state: State, name: Str, id: Str = "later", at: Moment = noon) {
+  _ = line.submit(edit state, key(name), id, "null", at)
 }
 
 // Ann's team has the key "busy" running, and "first", "second" and "busy" waiting in that order.
@@ -17,9 +17,9 @@ fn busy_state() -> State {
   state.teams.insert("team", Team { name: "Search", founder: "ann" })
   state.seats.insert(("team", "ann"), Seat { kind: :member, since: noon })
   state.classes.insert(reindex, Class {})
-  submit(edit state, "busy")
-  _ = line.start(edit state, reindex, noon)
-  for name in ["first", "second", "busy"] { submit(edit state, name) }
+  submit(edit state, "busy", "0", noon - 1h)
+  _ = line.start(edit state, reindex, noon - 1h)
+  for i, name in ["first", "second", "busy"] { submit(edit state, name, "{i + 1}", noon - 1h) }
   state
 }
 
@@ -65,6 +65,20 @@ test "a merge has to be counted once, and keep its place" {
     submit(edit state, "first")
     _ = state.waiting.update(key("first"), job => { job.place = 9 })
   }).contains("keeps its place")
+}
+
+test "a merge can't keep the older job, or its id" {
+  expect broken_rule("ann", state => {
+    _ = state.waiting.update(key("first"), job => { job.merged += 1 })
+    add_to_merged(edit state, 1)
+  }).contains("just submitted")
+
+  expect broken_rule("ann", state => {
+    submit(edit state, "first")
+    _ = state.waiting.update(key("first"), job => { job.first_submitted_at = noon })
+  }).contains("just submitted")
+
+  expect broken_rule("ann", state => submit(edit state, "first", id: "1")).contains("a later id")
 }
 
 fn add_to_merged(edit state: State, amount: Int) {

@@ -74,7 +74,17 @@ fn run_assignments() {
 
 // Returns none if the job has to be held.
 fn call_runner(assignment: jobs.Job<Assignment>) -> Outcome? {
-  claim before Runner.run(_, sent, _) { last look_up(sent) returned (_, false) }
+  claim before Runner.run(_, sent, sent_job) {
+    sent == assignment.value.key_id()
+      and last look_up(sent) returned (found, false)
+      and sent_job == found
+  }
+
+  claim before Runner.ask_about(_, asked) {
+    last look_up(asked_key) returned (found, true)
+      and asked_key == assignment.value.key_id()
+      and asked == found
+  }
 
   // The answer is the runner's own.
   claim if succeeds {
@@ -93,13 +103,21 @@ fn call_runner(assignment: jobs.Job<Assignment>) -> Outcome? {
 
 // Returns the key's running job, and whether its class is masked.
 fn look_up(key: KeyId) -> (Job, Bool) {
+  claim last saved_state.Database<State>.state returned saved
+    and saved.running.row(key)?.job == some(result.0)
+    and last Clock.now returned now
+    and saved.classes.row((key.0, key.1)) is some(found)
+    and result.1 == found.masks.any(mask => mask.has_begun or mask.from <= now)
+
   state = database.state()
   class = state.classes.get((key.0, key.1)) else panic("a class is never removed")
   (running_job(state, key), class.is_masked(Clock.now()))
 }
 
 fn save_outcome(edit state: State, edit tx: Tx, assignment: Assignment, answer: Outcome?) {
-  claim before line.end(_, ended, outcome) { ended == assignment.key_id() and answer == some(outcome) }
+  claim before line.end(_, ended, outcome) {
+    ended == assignment.key_id() and answer == some(outcome)
+  }
 
   tx.allow_when_full()
   key = assignment.key_id()
