@@ -36,9 +36,21 @@ pub fn next_to_start(state: State, class_id: ClassId, now: Moment) -> KeyId? {
       }
   }
 
+  // Of the held jobs, the earliest goes first, and the line waits for them all.
+  claim if result is some(key) {
+    every other: KeyId {
+      if (other.0, other.1) == class_id
+          and state.running.row(other) is some(held)
+          and held.is_held {
+        state.running.row(key) is some(run) and run.job.place <= held.job.place
+      }
+    }
+  }
+
   class = state.classes.get(class_id) else panic("the caller has found the class")
   if class.is_masked(now) { return none }
-  for held in state.running.all_by(it => it.held).under(class_id) { return held.key() }
+  held_keys = state.running.all_by(it => it.held).under(class_id).limit(1).keys()
+  if held_keys.first() is some(key) { return key }
 
   (key, _) = try state.waiting.find(it => it.line, (class_id.0, class_id.1, class.started))
   if state.running.has(key) { none } else { key }

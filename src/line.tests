@@ -32,12 +32,13 @@ test "nothing passes a job whose key is still running" {
 }
 
 type Key = a | b | c
-type Step = submit(Key) | start | end(Key) | mask | unmask
+type Step = submit(Key) | start | hold(Key) | end(Key) | mask | unmask
 
 // The model keeps every submission that hasn't started, and merges nothing until it's asked.
+// `running` is in the order in which the jobs first started.
 test "a class agrees with a plain list of submissions" (steps: List<Step>) {
   var state = state_with([], []), submissions = List<(Key, Text)>(), running = List<Key>()
-  var is_masked = false, merged = 0
+  var held = Set<Key>(), is_masked = false, merged = 0
   for i, step in steps {
     match step {
       :submit(name) => {
@@ -48,7 +49,12 @@ test "a class agrees with a plain list of submissions" (steps: List<Step>) {
       }
       :start => {
         started = start(edit state, reindex, noon)
-        if submissions.first()?.0 is some(name) and not is_masked and not running.has(name) {
+        if is_masked {
+          expect started is none
+        } else if running.first_where(name => held.has(name)) is some(name) {
+          expect started == some(key(name.name))
+          _ = held.swap_remove(name)
+        } else if submissions.first()?.0 is some(name) and not running.has(name) {
           expect started == some(key(name.name))
           newest = submissions.last_where(each => each.0 == name)?.1
           expect state.running.get(key(name.name))?.job.input == newest
@@ -58,7 +64,11 @@ test "a class agrees with a plain list of submissions" (steps: List<Step>) {
           expect started is none
         }
       }
-      :end(name) => if running.has(name) {
+      :hold(name) => if running.has(name) {
+        hold(edit state, key(name.name))
+        held.add(name)
+      }
+      :end(name) => if running.has(name) and not held.has(name) {
         end(edit state, key(name.name), :succeeded)
         running.retain(each => each != name)
       }

@@ -303,10 +303,17 @@ pub State is saved_state.Stored {
       tx.keeps_rule("a class's counts move with its jobs", counts_follow_jobs)
     proved require kept_counts_follow_jobs
 
+    // This is proved below, as `no_held_job_is_passed`, which doesn't rely on the index.
+    held_go_first = running.all_changes(before.running, (key, old_run, new_run) => {
+      held = before.running.all_by(it => it.held).under((key.0, key.1))
+      not gets_worker(old_run, new_run) or held.limit(1).keys().all(first => first == key)
+    })
+
+    tx.guard_rule("held jobs go on in order, ahead of the line", held_go_first)
+
     // This reads the masks' times itself, so that it would notice a mistake in `is_masked`.
     starts_unmasked = running.all_changes(before.running, (key, old_run, new_run) => {
-      gets_worker = new_run?.is_held == some(false) and old_run?.is_held != some(false)
-      if not gets_worker { return true }
+      if not gets_worker(old_run, new_run) { return true }
       class = before.classes.get((key.0, key.1)) else return false
       class.masks.all(mask => tx.now < mask.from or (mask.until is some(end) and end <= tx.now))
     })
@@ -332,10 +339,15 @@ pub State is saved_state.Stored {
     proved require kept_masks_last
 
     if not tx.skips_proof {
+      proved require no_held_job_is_passed(before, after)
       proved require if before.has_orderly_lines() { after.has_orderly_lines() }
       proved require if before.has_orderly_lines() { nobody_is_passed(before, after) }
     }
   }
+}
+
+fn gets_worker(old_run: Run?, new_run: Run?) -> Bool {
+  new_run?.is_held == some(false) and old_run?.is_held != some(false)
 }
 
 // ## The order of a line
@@ -373,6 +385,20 @@ spec fn nobody_is_passed(before: State, after: State) -> Bool {
           (none, some(newcomer)) => waiter.place < newcomer.place
           else => true
         }
+      }
+    }
+  }
+}
+
+// While a job is held, only a held job with an earlier place gets a worker in its class.
+spec fn no_held_job_is_passed(before: State, after: State) -> Bool {
+  every key: KeyId {
+    every other: KeyId {
+      if is_same_line(key, other)
+          and gets_worker(before.running.row(key), after.running.row(key))
+          and before.running.row(other) is some(held)
+          and held.is_held {
+        before.running.row(key) is some(resumed) and resumed.job.place <= held.job.place
       }
     }
   }

@@ -156,6 +156,21 @@ test "a held job can't end" {
   }).contains("only ends with a worker")
 }
 
+fn force_resume(edit state: State, name: Str) {
+  _ = state.running.update(key(name), run => { run.is_held = false })
+}
+
+test "nothing passes a held job" {
+  var before = busy_state()
+  force_start(edit before, "first")
+  for name in ["first", "busy"] { line.hold(edit before, key(name)) }
+  expect rule_broken_from(before, "", state => force_resume(edit state, "busy")) == ""
+  expect rule_broken_from(before, "", state => force_resume(edit state, "first"))
+    .contains("held jobs")
+  expect rule_broken_from(before, "", state => force_start(edit state, "second"))
+    .contains("held jobs")
+}
+
 fn remove_masks(edit state: State) {
   _ = state.classes.update(reindex, class => class.masks.clear())
 }
