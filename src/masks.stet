@@ -38,6 +38,14 @@ fn set_mask(
   class: Str,
   new: NewMask,
 ) -> Response {
+  // The new mask has the window that was asked for, and begins at once by default.
+  claim before save_masks(_, saved_id, masks, now) {
+    saved_id == (team, class)
+      and masks.last() is some(added)
+      and added.from == (new.from else now)
+      and added.until == new.until
+  }
+
   database.write(request, caller, (state, tx) => {
     (class_id, found) = access.writer(state, tx, team).class(state, class)
     mask = Mask { id: tx.new_id(), from: new.from else tx.now, until: new.until }
@@ -60,6 +68,13 @@ fn set_mask(
 }
 
 fn lift_mask(caller: SignedIn<Text>, request: Request, team: Str, class: Str, id: Str) -> Response {
+  // It lifts the mask that was named, and no other.
+  claim before save_masks(unchanged, saved_id, masks, _) {
+    saved_id == (team, class)
+      and unchanged.classes.row(saved_id) is some(was)
+      and every mask in was.masks { masks.has(mask) == (mask.id != id) }
+  }
+
   database.write(request, caller, (state, tx) => {
     (class_id, found) = access.writer(state, tx, team).class(state, class)
     if not found.masks.any(mask => mask.id == id) { fail error.not_found() }
@@ -78,6 +93,17 @@ fn follow_the_clock(edit state: State, edit tx: Tx, class_id: ClassId) {
 
 // Gives a class these masks, as they stand at `now`, and tells the team what that changes.
 fn save_masks(edit state: State, class_id: ClassId, masks: [Mask], now: Moment) {
+  // The class has each of the masks that isn't over, with its own window, and no others.
+  claim state.classes.row(class_id) is some(saved)
+    and every mask in masks {
+      (mask.until is some(until) and until <= now)
+        or saved.masks.any(kept => is_same_mask(kept, mask))
+    }
+    and every kept in saved.masks {
+      not (kept.until is some(until) and until <= now)
+        and masks.any(mask => is_same_mask(kept, mask))
+    }
+
   var class = state.classes.get(class_id) else panic("the caller has found the class")
   was_masked = class.has_begun_mask()
   class.masks = masks.map(mask => Mask { ..mask, has_begun: mask.has_begun or mask.from <= now })
@@ -95,4 +121,8 @@ fn save_masks(edit state: State, class_id: ClassId, masks: [Mask], now: Moment) 
   if reopens {
     events.record_for_class(edit state, :class_reopened, class_id, now)
   }
+}
+
+spec fn is_same_mask(a: Mask, b: Mask) -> Bool {
+  a.id == b.id and a.from == b.from and a.until == b.until
 }

@@ -315,7 +315,9 @@ pub State is saved_state.Stored {
     starts_unmasked = running.all_changes(before.running, (key, old_run, new_run) => {
       if not gets_worker(old_run, new_run) { return true }
       class = before.classes.get((key.0, key.1)) else return false
-      class.masks.all(mask => tx.now < mask.from or (mask.until is some(end) and end <= tx.now))
+      class.masks.all(mask => {
+        (tx.now < mask.from and not mask.has_begun) or mask.has_ended(tx.now)
+      })
     })
 
     kept_starts_unmasked = tx.keeps_rule("no job starts while its class is masked", starts_unmasked)
@@ -327,12 +329,17 @@ pub State is saved_state.Stored {
     proved require kept_runs_undisturbed
 
     masks_last = classes.all_changes(before.classes, ((team, _), old_class, new_class) => {
-      masks = old_class?.masks else return true
+      was = old_class else return true
       class = new_class else return false
-      before.seats.has((team, tx.user_id)) or masks.all(mask => {
-        (mask.until is some(end) and end <= tx.now)
-          or class.masks.any(kept => { kept.from == mask.from and kept.until == mask.until })
-      })
+
+      // A request that adds a mask or a job isn't a lift.
+      is_lift = before.seats.has((team, tx.user_id))
+        and class.masks.size < was.masks.size
+        and class == Class { ..was, masks: class.masks }
+      is_lift
+        or was.masks.all(
+          mask => mask.has_ended(tx.now) or class.masks.any(kept => kept.continues(mask))
+        )
     })
 
     kept_masks_last = tx.keeps_rule("a mask lasts until it ends or its team lifts it", masks_last)
@@ -344,6 +351,13 @@ pub State is saved_state.Stored {
       proved require if before.has_orderly_lines() { nobody_is_passed(before, after) }
     }
   }
+}
+
+// Only the rules use these, so that they'd notice a mistake in the code that they check.
+fn Mask.has_ended(self, now: Moment) -> Bool { @until is some(end) and end <= now }
+
+fn Mask.continues(self, earlier: Mask) -> Bool {
+  self == earlier or self == Mask { ..earlier, has_begun: true }
 }
 
 fn gets_worker(old_run: Run?, new_run: Run?) -> Bool {

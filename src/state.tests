@@ -181,3 +181,23 @@ test "only its team removes a mask before it ends" {
   expect broken_rule("", [mask], remove_masks).contains("a mask lasts")
   expect broken_rule("", [Mask { ..mask, until: noon }], remove_masks) == ""
 }
+
+test "a request that isn't a lift can't drop a mask" {
+  mask = Mask { id: "m", from: noon - 1h, until: none }
+  expect broken_rule("ann", [mask], state => {
+    submit(edit state, "new")
+    remove_masks(edit state)
+  }).contains("a mask lasts")
+
+  expect broken_rule("ann", [mask], state => {
+    _ = state.classes.update(reindex, class => { class.masks = [Mask { ..mask, id: "another" }] })
+  }).contains("a mask lasts")
+}
+
+test "a mask that has begun holds, though the clock is set back" {
+  mask = Mask { id: "m", from: noon + 1h, until: none, has_begun: true }
+  expect broken_rule("", [mask], state => force_start(edit state, "first")).contains("masked")
+  expect broken_rule("", [mask], state => {
+    _ = state.classes.update(reindex, class => { class.masks[0].has_begun = false })
+  }).contains("a mask lasts")
+}
