@@ -5,37 +5,56 @@ import ./state { ClassId, KeyId, State }
 
 pub type WorkerCount = Int where 1 <= it <= 512
 
-// `last_team` is the team that had the latest turn.
-pub data Turns { workers: WorkerCount, last_team: Text = "" }
+// `last_teams` has the team that took the latest turn, among those with each number of workers.
+// With one for them all, a team that has fewer would keep sending the round back to the same place.
+pub data Turns { workers: WorkerCount, last_teams: Map<Int, Text> = Map() }
+
+// A job that got a worker. `busy` is how many its team already had.
+pub data Turn { key: KeyId, busy: Int }
+
+// Call this once the turn is saved.
+pub fn Turns.note(edit self, turn: Turn) { @last_teams[turn.busy] = turn.key.0 }
 
 // A job may keep its worker for hours, so one team only gets a quarter of them.
 fn Turns.share(self) -> Int { @workers.ceil_div(4) }
+
+fn Turns.last_team(self, busy: Int) -> Str { @last_teams.get(busy) else "" }
+
+// The team with the lowest rank is next.
+fn Turns.rank(self, state: State, team: Str) -> (Int, Bool, Text) {
+  busy = state.running.count_by(it => it.working, team)
+  (busy, team <= @last_team(busy), team)
+}
 
 // Returns a class of the team that has the fewest workers. Teams that are level go round in turn.
 pub fn Turns.next_class(self, state: State, now: Moment) -> ClassId? {
   if state.running.all_by(it => it.working).count() >= @workers { return none }
 
-  first_team = try team_after(state, @last_team)
-  var team = copy first_team, chosen: ClassId? = none, fewest = @share()
+  // This meets the teams that have no workers in the order of their ranks, so it stops at the
+  // first.
+  first_team = try team_after(state, @last_team(0))
+  var team = copy first_team, chosen: ClassId? = none
+  var best: (Int, Bool, Text) = (@share(), false, "")
   loop {
-    busy = state.running.count_by(it => it.working, team)
-    if busy < fewest and ready_class(state, team, now) is some(class_id) {
+    rank = @rank(state, team)
+    if rank < best and ready_class(state, team, now) is some(class_id) {
       chosen = class_id
-      fewest = busy
+      best = rank
     }
 
     team = team_after(state, team) else panic("there's at least the first team")
-    if fewest == 0 or team == first_team { return chosen }
+    if best.0 == 0 or team == first_team { return chosen }
   }
 }
 
-// Gives a worker to the next job and returns its key, or returns none if no job can have one.
-// `turn_id` has to sort after those of earlier turns.
-pub fn Turns.give_worker(self, edit state: State, turn_id: Str, now: Moment) -> KeyId? {
+// Gives a worker to the next job, or returns none if no job can have one. `turn_id` has to sort
+// after those of earlier turns.
+pub fn Turns.give_worker(self, edit state: State, turn_id: Str, now: Moment) -> Turn? {
   class_id = try @next_class(state, now)
+  busy = state.running.count_by(it => it.working, class_id.0)
   key = line.start(edit state, class_id, now) else panic("the class was ready")
   _ = state.classes.update(class_id, class => { class.last_turn = turn_id })
-  key
+  Turn { key, busy }
 }
 
 // Goes round the teams that have an open class.

@@ -15,9 +15,9 @@ fn Platform.submit(edit self, team: Str, class: Str, count: Int) {
 
 fn Platform.take_turn(edit self) -> KeyId? {
   @turns_taken += 1
-  key = try @turns.give_worker(edit @state, @turns_taken.zero_pad(9), now)
-  @turns.last_team = key.0
-  key
+  turn = try @turns.give_worker(edit @state, @turns_taken.zero_pad(9), now)
+  @turns.note(turn)
+  turn.key
 }
 
 // Starts jobs until no more can start, and returns their teams.
@@ -25,6 +25,11 @@ fn Platform.fill(edit self) -> Text {
   var teams = ""
   while @take_turn() is some(key) { teams.add(key.0) }
   teams
+}
+
+fn Platform.end_newest(edit self, team: Str) {
+  key = @state.running.all().under(team).keys().last() else panic("the team has a job running")
+  line.end(edit @state, key, :succeeded)
 }
 
 // Runs every job, one at a time, and returns the team and the class of each.
@@ -72,4 +77,24 @@ test "a class that waits for a running key holds up no other class" {
   shared.submit("a", "y", 2)
   _ = line.submit(edit shared.state, ("a", "x", "0"), "again", "null", now)
   expect shared.drain() == ["ay", "ay"]
+}
+
+test "level teams take turns, though a third team has a turn between each of theirs" {
+  var shared = platform(8)
+  for team in ["d", "e"] { shared.submit(team, "x", 2) }
+  expect shared.fill() == "dede"
+  for (team, count) in [("a", 10), ("b", 10), ("c", 1)] { shared.submit(team, "x", count) }
+  expect shared.fill() == "abca"
+
+  // Teams a and b have a long job each, and share one more worker. Team c repeats one short job.
+  var sharers: List<Text> = ["a"]
+  for i in 0..3 {
+    shared.end_newest("c")
+    _ = line.submit(edit shared.state, ("c", "x", "0"), "again", "null", now)
+    expect shared.fill() == "c"
+    shared.end_newest(sharers[i])
+    sharers.push(shared.fill())
+  }
+
+  expect sharers == ["a", "b", "a", "b"]
 }

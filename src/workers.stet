@@ -13,7 +13,7 @@ import ./events
 import ./line
 import ./runner { Runner }
 import ./state { database, EventKind, Job, KeyId, Outcome, State }
-import ./turns { Turns, WorkerCount }
+import ./turns { Turn, Turns, WorkerCount }
 
 pub data Workers { count: WorkerCount, runner: Runner }
 
@@ -44,19 +44,20 @@ fn assign_workers() {
     ready = database.watch(state => turns.next_class(state, now) is not none)
     if not ready.key.wait_until(1m, () => ready.is_due()) { continue }
 
-    team = database.change(rules.no_caller(), (state, tx) => assign_one(edit state, edit tx, turns))
-    turns.last_team = team else continue
+    turn = database.change(rules.no_caller(), (state, tx) => assign_one(edit state, edit tx, turns))
+    turns.note(turn else continue)
   }
 }
 
-// Returns the team whose job got a worker, if any did.
-fn assign_one(edit state: State, edit tx: Tx, turns: Turns) -> Text? {
+// Returns none if no job can have a worker.
+fn assign_one(edit state: State, edit tx: Tx, turns: Turns) -> Turn? {
   // A full server has to keep running jobs, since that's what makes room.
   tx.allow_when_full()
-  key = try turns.give_worker(edit state, tx.new_id(), tx.now)
+  turn = try turns.give_worker(edit state, tx.new_id(), tx.now)
+  key = turn.key
   Assignments {}.add(edit tx, key.0, Assignment { team: key.0, class: key.1, key: key.2 })
   events.record_for_job(edit state, :job_started, key, running_job(state, key), tx.now)
-  key.0
+  turn
 }
 
 fn run_assignments() {
