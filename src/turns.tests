@@ -1,4 +1,4 @@
-import ./state { Class }
+import ./state { Class, Mask }
 
 const now = Moment.epoch()
 
@@ -97,4 +97,116 @@ test "level teams take turns, though a third team has a turn between each of the
   }
 
   expect sharers == ["a", "b", "a", "b"]
+}
+
+// ## Drawn inputs
+
+type TeamName = a | b | c | d | e
+type ClassName = x | y
+type Pick = Int where 0 <= it < 12
+
+// `end` and `hold` pick one of the jobs that have a worker.
+type Step = submit(TeamName, ClassName) | end(Pick) | hold(Pick) | toggle_mask(TeamName, ClassName)
+
+// Every job has a key of its own, so a class can start one whenever it has any and isn't masked.
+data PlainClass { id: ClassId, jobs: Int = 0, is_masked: Bool = false }
+
+// `classes` are in the order of their latest turns. `passed` has each team that had to wait, with
+// the team that got the worker although the two were level.
+data Model {
+  workers: Int,
+  classes: List<PlainClass>,
+  working: List<KeyId> = [],
+  passed: List<(Text, Text)> = [],
+}
+
+fn Model.busy(self, team: Str) -> Int { @working.count(key => key.0 == team) }
+
+fn Model.class(edit self, id: ClassId) -> edit PlainClass {
+  @classes.first_where(class => class.id == id) else panic("every class is there")
+}
+
+// The classes that may have a worker, if one is free.
+fn Model.wanting(self) -> List<ClassId> {
+  @classes
+    .filter(class => class.jobs > 0 and not class.is_masked and @busy(class.id.0) * 4 < @workers)
+    .map(class => class.id)
+}
+
+// A team's wait is over once it wants no worker, or has a different number of them.
+fn Model.forget_waits(edit self, changed_team: Str) {
+  wanting = @wanting()
+  @passed.retain(((team, _)) => team != changed_team and wanting.any(id => id.0 == team))
+}
+
+fn Model.check_turn(edit self, started: KeyId?) {
+  wanting = @wanting()
+  expect (started is not none) == (@working.size < @workers and not wanting.is_empty())
+  key = started else return
+  team = key.0
+  class_id: ClassId = (team, key.1)
+  expect wanting.first_where(id => id.0 == team) == some(class_id)
+  for other in Set.of(wanting.map(id => id.0)) {
+    expect @busy(team) <= @busy(other)
+    if other != team and @busy(other) == @busy(team) {
+      expect not @passed.has((other, team))
+      @passed.push((other, team))
+    }
+  }
+
+  class = @classes.remove(@classes.find_where(each => each.id == class_id) else panic("it's there"))
+  @classes.push(PlainClass { ..class, jobs: class.jobs - 1 })
+  @working.push(key)
+  @forget_waits(team)
+}
+
+fn take_step(edit shared: Platform, edit model: Model, step: Step, new_key: Str) {
+  match step {
+    :submit(team, class) => {
+      _ = line.submit(edit shared.state, (team.name, class.name, new_key), new_key, "null", now)
+      model.class((team.name, class.name)).jobs += 1
+    }
+    :end(pick) | :hold(pick) => if not model.working.is_empty() {
+      key = model.working.remove(pick % model.working.size)
+      if step is :end(_) {
+        line.end(edit shared.state, key, :succeeded)
+      } else {
+        line.hold(edit shared.state, key)
+        model.class((key.0, key.1)).jobs += 1
+      }
+
+      model.forget_waits(key.0)
+    }
+    :toggle_mask(team, name) => {
+      edit plain = model.class((team.name, name.name))
+      plain.is_masked = not plain.is_masked
+      mask = Mask { id: "m", from: now, until: none, has_begun: true }
+      masks: List<Mask> = if plain.is_masked { [mask] } else { [] }
+      _ = shared.state.classes.update(plain.id, class => { class.masks = masks })
+      model.forget_waits("")
+    }
+  }
+}
+
+type FewWorkers = Int where 1 <= it <= 12
+type Backlog = Int where 0 <= it <= 6
+
+// After each drawn step there are a few turns, so that the workers are mostly all taken.
+test "turns agree with a plain list of classes" (
+  workers: FewWorkers,
+  backlogs: [Backlog; 5],
+  steps: List<Step>,
+) {
+  var shared = platform(workers), model = Model { workers, classes: [] }
+  for team in TeamName.all {
+    for class in ClassName.all {
+      shared.submit(team.name, class.name, backlogs[Int(team)])
+      model.classes.push(PlainClass { id: (team.name, class.name), jobs: backlogs[Int(team)] })
+    }
+  }
+
+  for i, step in steps {
+    take_step(edit shared, edit model, step, "new {i}")
+    for _ in 0..3 { model.check_turn(shared.take_turn()) }
+  }
 }
