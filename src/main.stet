@@ -19,10 +19,14 @@ import ./masks
 import ./runner
 import ./state { database, Job }
 import ./teams
+import ./turns { Turns }
 import ./workers { Workers }
 
 // Every job comes from a request to submit it.
 claim never uses Job.new except [classes.submit_job]
+
+// A job only gets a worker by a turn.
+claim never uses line.start except [Turns.give_worker]
 
 // A job only ends when the runner's answer is saved.
 claim never uses line.end except [workers.save_outcome]

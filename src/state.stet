@@ -102,12 +102,18 @@ pub WaitingIndexes is store.Indexes<KeyId, Job> {
 // runner. It then keeps its key, but gives up its worker until the class reopens.
 pub data Run { job: Job, started_at: Moment, is_held: Bool = false }
 
-// `working` has the jobs that each have a worker, by team. `held` has the rest, by class and place.
-pub data RunIndexes { working: store.Index<Text>, held: store.Index<(Text, Text, Int)> }
+// `working` has the jobs that each have a worker, by team, and `all_working` has them under 0, so
+// that a proof can count them. `held` has the rest, by class and place.
+pub data RunIndexes { working: store.Index<Text>, all_working: store.Index<Int>, held: store.Index<(Text, Text, Int)> }
 
 pub RunIndexes is store.Indexes<KeyId, Run> {
   fn add_keys(edit self, id: KeyId, run: Run) {
-    if run.is_held { @held.add((id.0, id.1, run.job.place)) } else { @working.add(id.0) }
+    if run.is_held {
+      @held.add((id.0, id.1, run.job.place))
+    } else {
+      @working.add(id.0)
+      @all_working.add(0)
+    }
   }
 }
 

@@ -28,7 +28,11 @@ fn Turns.rank(self, state: State, team: Str) -> (Int, Bool, Text) {
 
 // Returns a class of the team that has the fewest workers. Teams that are level go round in turn.
 pub fn Turns.next_class(self, state: State, now: Moment) -> ClassId? {
-  if state.running.all_by(it => it.working).count() >= @workers { return none }
+  claim if result is some(id) {
+    workers_in_use(state) < @workers and workers_of(state, id.0) * 4 < @workers
+  }
+
+  if state.running.count_by(it => it.all_working, 0) >= @workers { return none }
 
   // This meets the teams that have no workers in the order of their ranks, so it stops at the
   // first.
@@ -36,6 +40,9 @@ pub fn Turns.next_class(self, state: State, now: Moment) -> ClassId? {
   var team = copy first_team, chosen: ClassId? = none
   var best: (Int, Bool, Text) = (@share(), false, "")
   loop {
+    invariant best.0 <= @share() and if chosen is some(id) { workers_of(state, id.0) < @share() }
+    invariant if best.0 == @share() { best == (@share(), false, "") }
+
     rank = @rank(state, team)
     if rank < best and ready_class(state, team, now) is some(class_id) {
       chosen = class_id
@@ -50,6 +57,11 @@ pub fn Turns.next_class(self, state: State, now: Moment) -> ClassId? {
 // Gives a worker to the next job, or returns none if no job can have one. `turn_id` has to sort
 // after those of earlier turns.
 pub fn Turns.give_worker(self, edit state: State, turn_id: Str, now: Moment) -> Turn? {
+  // No turn takes the server past its workers, or a team past a quarter of them, rounded up.
+  claim if result is some(turn) {
+    workers_in_use(state) <= @workers and (workers_of(state, turn.key.0) - 1) * 4 < @workers
+  }
+
   class_id = try @next_class(state, now)
   busy = state.running.count_by(it => it.working, class_id.0)
   key = line.start(edit state, class_id, now) else panic("the class was ready")
@@ -66,9 +78,19 @@ fn team_after(state: State, team: Str) -> Text? {
 
 // Of the team's classes that can start a job, returns the one that has waited longest for a turn.
 fn ready_class(state: State, team: Str, now: Moment) -> ClassId? {
+  claim if result is some(id) { id.0 == team }
+
   for row in state.classes.all_by(it => it.open).under(team) {
     if line.next_to_start(state, row.key(), now) is not none { return row.key() }
   }
 
   none
+}
+
+spec fn workers_in_use(state: State) -> Int {
+  state.running.rows_with(it => it.all_working, 0).size()
+}
+
+spec fn workers_of(state: State, team: Str) -> Int {
+  state.running.rows_with(it => it.working, team).size()
 }
