@@ -36,6 +36,8 @@ pub fn next_to_start(state: State, class_id: ClassId, now: Moment) -> KeyId? {
       }
   }
 
+  claim every key: KeyId { if (key.0, key.1) == class_id and is_ready(state, key, now) { result is not none } }
+
   // Of the held jobs, the earliest goes first, and the line waits for them all.
   claim if result is some(key) {
     every other: KeyId {
@@ -54,6 +56,16 @@ pub fn next_to_start(state: State, class_id: ClassId, now: Moment) -> KeyId? {
 
   (key, _) = try state.waiting.find(it => it.line, (class_id.0, class_id.1, class.started))
   if state.running.has(key) { none } else { key }
+}
+
+// Whether the key has a job that only lacks a worker.
+pub spec fn is_ready(state: State, key: KeyId, now: Moment) -> Bool {
+  state.classes.row((key.0, key.1)) is some(class)
+    and (every mask in class.masks { not mask.has_begun and now < mask.from })
+    and match state.running.row(key) {
+      some(run) => run.is_held and class.running() > 0
+      none => state.waiting.row(key)?.place == some(class.started) and class.waiting() > 0
+    }
 }
 
 // Starts the class's next job and returns its key, or returns none if no job may start.
