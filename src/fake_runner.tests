@@ -10,6 +10,7 @@ pub data FakeJob {
   class: Text,
   key: Text,
   input: Text,
+  merged: Int,
   began: MonotonicTime,
   began_on: Moment,  // by the server's date, which a simulation may move
   is_reported: Bool = false,
@@ -30,6 +31,7 @@ pub FakeRunner is Peers {
         class: request.text_at("class"),
         key: request.text_at("key"),
         input: request.text_at("input"),
+        merged: request.int_at("merged"),
         began: Clock.monotonic(),
         began_on: request.at,
       })

@@ -1,8 +1,8 @@
 // The rules as the runner and the clients see them, while things fail and race.
 import tasks
-import server/scenarios { Peers, Reply, becomes_true, checkpoint, wait }
+import server/scenarios { Peers, Reply, becomes_true, checkpoint, kill, set_peer, start, wait }
 import ./fake_runner { FakeRunner, job_time, summary }
-import ./scene { TestTeam, new_team, with_server }
+import ./scene { TestTeam, new_team, with_server, with_workers }
 
 with scenarios, Peers = FakeRunner {}, Accepted = AcceptedJobs {}
 
@@ -112,5 +112,108 @@ test "when a lift races with submissions, keys still start in the order they cam
     expect starts.map(event => event.job?.key else "").first_items(3) == ["c", "a", "b"]
     expect Peers.jobs.last_where(job => job.key == "c")?.input == some("new")
     expect starts.size + team.get("/classes/reindex").int_at("merged") == 5
+  })
+}
+
+// The runner has never had more than two jobs at once, or two of one team.
+fn keeps_to_two_workers() -> Bool {
+  Peers.jobs.all(job => {
+    under_way = Peers.jobs.filter(other => other.began <= job.began < other.began + job_time)
+    under_way.size <= 2 and under_way.count(other => other.team == job.team) == 1
+  })
+}
+
+test "whatever fails, three teams share two workers, and a backlog holds up neither of the others" {
+  set_time_limit(5m)
+  with_workers(2, () => {
+    teams = ["ann", "bo", "cy"].map(new_team)
+    for team in teams { team.add_class("reindex") }
+    always(keeps_to_two_workers, () => {
+      for key in ["1", "2", "3", "4"] { _ = teams[0].submit("reindex", key) }
+      for team in teams[1..] { _ = team.submit("reindex", "only") }
+      simulate(() => wait(11s))
+
+      expect becomes_true(15m, () => teams[0].waiting("reindex").is_empty())
+      expect teams.all(team => team.waiting("reindex").is_empty())
+      for team in teams { finish_all_jobs(team) }
+    })
+
+    expect Peers.jobs.size == 6
+
+    // After the scene, `simulate` repeats some writes, and expects nothing else to be changing.
+    for team in teams { _ = team.mask("reindex") }
+  })
+}
+
+// ## Drawn requests
+
+type Key = a | b | c
+type Action = submit(Key) | toggle_mask | toggle_outage | let_jobs_end | crash
+type Actions = List<Action> where it.size <= 20
+
+// A place in the line, with the newest job that was submitted to it.
+data Slot { id: Text, key: Text, input: Text, merged: Int }
+
+fn submit_to_slot(team: TestTeam, edit slots: List<Slot>, key: Str, input: Str) {
+  receipt = submit_once(team, key, input)
+  slot = Slot { id: receipt.text_at("id"), key, input, merged: receipt.int_at("merged") }
+  if slot.merged == 0 { return slots.push(slot) }
+
+  at = slots.find_last_where(each => each.key == key) else panic("it replaced a job with its key")
+  expect slot.merged == slots[at].merged + 1
+  slots[at] = slot
+}
+
+fn expect_each_ran_in_order(team: TestTeam, slots: [Slot]) {
+  expect Peers.jobs.map(job => (job.id, job.key, job.input, job.merged)).sorted()
+    == slots.map(slot => (slot.id, slot.key, slot.input, slot.merged)).sorted()
+
+  // A job that was held starts again, so only its first start counts.
+  var started = List<Text>()
+  for event in team.events(after: 0) {
+    if event.kind == "job_started" { started.push_unique(event.job?.id else "") }
+  }
+
+  expect started == slots.map(slot => slot.id)
+  class = team.get("/classes/reindex")
+  expect class.int_at("merged") == slots.sum(slot => slot.merged)
+  expect class.int_at("succeeded") == slots.size
+}
+
+// A mask during an outage of the runner is what holds jobs.
+test "through masks, outages and crashes, the newest job in each place runs, in order" (
+  actions: Actions,
+) {
+  set_time_limit(5m)
+  with_class(team => {
+    var slots = List<Slot>(), mask: Text? = none, is_down = false
+    for i, action in actions {
+      (was_masked, begun) = (mask is not none, Peers.jobs.size)
+      match action {
+        :submit(key) => submit_to_slot(team, edit slots, key.name, "{i}")
+        :toggle_mask => if mask.take() is some(path) {
+          _ = team.delete(path)
+        } else {
+          mask = team.mask("reindex")
+        }
+        :toggle_outage => {
+          is_down = not is_down
+          set_peer("runner", if is_down { :down } else { :ok })
+        }
+        :let_jobs_end => wait(job_time)
+        :crash => {
+          kill()
+          start([])
+        }
+      }
+
+      wait(300ms)
+      if was_masked and mask is not none { expect Peers.jobs.size == begun }
+    }
+
+    set_peer("runner", :ok)
+    if mask is some(path) { _ = team.delete(path) }
+    finish_all_jobs(team)
+    expect_each_ran_in_order(team, slots)
   })
 }

@@ -3,8 +3,10 @@ import json
 import server/scenarios { Reply, TestClient, anonymous, as_user, checkpoint, peer_address }
 import ./main
 
-pub fn with_server(scene: fn()) {
-  settings: [Str] = ["RUNNER_URL={peer_address("runner")}", "RUNNER_TOKEN=token", "WORKERS=8"]
+pub fn with_server(scene: fn()) { with_workers(8, scene) }
+
+pub fn with_workers(count: Int, scene: fn()) {
+  settings: [Str] = ["RUNNER_URL={peer_address("runner")}", "RUNNER_TOKEN=token", "WORKERS={count}"]
   scenarios.run(main.main, settings: settings, scene)
 }
 
