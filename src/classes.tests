@@ -101,3 +101,14 @@ test "the waiting jobs come in pages" {
     expect last_page.text_at("items.0.key") == "b" and last_page.json_at("next") == "null"
   })
 }
+
+test "a team has at most 1,000 classes" {
+  set_time_limit(2m)
+  with_server(() => {
+    team = new_team("ann")
+    for i in 0..1000 { team.add_class("{i}") }
+    refused = team.post("/classes", `{"name":"more"}`)
+    expect refused.status() == 409 and refused.contains("too_many_classes")
+    new_team("bo").add_class("more")
+  })
+}

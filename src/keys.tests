@@ -69,3 +69,18 @@ test "an old session needs the password to create a key" {
     expect team.post("/keys", `{"label":"nightly","password":"ann password"}`).status() == 201
   })
 }
+
+test "a team has at most 100 keys, and revoking one makes room" {
+  set_time_limit(2m)
+  with_server(() => {
+    (team, other) = (new_team("ann"), new_team("bo"))
+    ids = List.filled_by(100, i => team.new_script("script-{i}").1)
+    body = `{"label":"more"}`
+    expect team.post("/keys", body).status() == 409
+    expect other.client.post("{team.path}/keys", body).status() == 404
+    expect other.post("/keys", body).status() == 201
+
+    _ = team.delete("/keys/{ids[0]}")
+    expect team.post("/keys", body).status() == 201
+  })
+}

@@ -36,7 +36,9 @@ pub fn next_to_start(state: State, class_id: ClassId, now: Moment) -> KeyId? {
       }
   }
 
-  claim every key: KeyId { if (key.0, key.1) == class_id and is_ready(state, key, now) { result is not none } }
+  claim every key: KeyId {
+    if (key.0, key.1) == class_id and is_ready(state, key, now) { result is not none }
+  }
 
   // Of the held jobs, the earliest goes first, and the line waits for them all.
   claim if result is some(key) {

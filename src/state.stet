@@ -104,7 +104,11 @@ pub data Run { job: Job, started_at: Moment, is_held: Bool = false }
 
 // `working` has the jobs that each have a worker, by team, and `all_working` has them under 0, so
 // that a proof can count them. `held` has the rest, by class and place.
-pub data RunIndexes { working: store.Index<Text>, all_working: store.Index<Int>, held: store.Index<(Text, Text, Int)> }
+pub data RunIndexes {
+  working: store.Index<Text>,
+  all_working: store.Index<Int>,
+  held: store.Index<(Text, Text, Int)>,
+}
 
 pub RunIndexes is store.Indexes<KeyId, Run> {
   fn add_keys(edit self, id: KeyId, run: Run) {

@@ -60,3 +60,29 @@ test "when its two members leave at once, a team keeps one" {
     expect [first, second].sorted() == [204, 409]
   })
 }
+
+test "a team has at most 1,000 members, and its scripts aren't counted" {
+  set_time_limit(5m)
+  with_server(() => {
+    team = new_team("ann")
+    _ = team.new_script("nightly")
+    for i in 1..=1000 {
+      _ = sign_up("user{i}")
+
+      // Sign-ups from one address have a rate limit, which a restart clears.
+      if i == 500 {
+        kill()
+        start([])
+      }
+    }
+
+    ids = List.filled_by(999, i => team.add_member("user{i + 1}"))
+    body = `{"name":"user1000"}`
+    refused = team.post("/members", body)
+    expect refused.status() == 409 and refused.contains("too_many_members")
+    expect new_team("bo").post("/members", body).status() == 201
+
+    _ = team.delete("/members/{ids[0]}")
+    expect team.post("/members", body).status() == 201
+  })
+}

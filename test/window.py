@@ -3,11 +3,8 @@
 
 One team fills its line with the largest jobs. slow/full_line.sh fills it to its limit.
 """
-import http.client
-import json
 import os
 import pathlib
-import subprocess
 import sys
 import threading
 import time
@@ -16,48 +13,10 @@ from concurrent.futures import ThreadPoolExecutor
 sys.dont_write_bytecode = True
 sys.path.insert(0, str(pathlib.Path(__file__).resolve().parent.parent / "demo"))
 from runner import Runner
+from service import MAX_WAITING, PORT, call, new_class, start_server
 
-PORT = int(os.environ["PORT"])
 JOBS = int(os.environ.get("JOBS", 2000))
-MAX_WAITING = 50_000
 LARGEST_INPUT = "x" * 8190  # Its quotes bring it to 8 KiB.
-
-local = threading.local()
-
-
-def call(method, path, token, status, body=None):
-    if not hasattr(local, "connection"):
-        local.connection = http.client.HTTPConnection("127.0.0.1", PORT, timeout=60)
-    headers = {"content-type": "application/json"}
-    if token:
-        headers["authorization"] = f"Bearer {token}"
-    local.connection.request(method, path, None if body is None else json.dumps(body), headers)
-    response = local.connection.getresponse()
-    text = response.read()
-    assert response.status == status, (method, path, response.status, text)
-    return json.loads(text) if text else None
-
-
-def start_server():
-    settings = {"RUNNER_URL": f"http://127.0.0.1:{PORT + 1}", "RUNNER_TOKEN": "secret"}
-    server = subprocess.Popen(
-        [os.environ["PROGRAM"]],
-        env=os.environ | settings,
-        stdout=subprocess.PIPE,
-        stderr=open("server.log", "a"),
-    )
-    assert server.stdout.readline(), "the server didn't start"
-    local.__dict__.clear()
-    return server
-
-
-def new_class(name):
-    """Returns the path of a new team's class, and a key for its scripts."""
-    session = call("POST", "/join", None, 200, {"name": name, "password": "a long password"})["token"]
-    team = "/teams/" + call("POST", "/teams", session, 201, {"name": name})["id"]
-    key = call("POST", f"{team}/keys", session, 201, {"label": "script"})["key"]
-    call("POST", f"{team}/classes", key, 201, {"name": "reindex"})
-    return f"{team}/classes/reindex", key
 
 
 def wait_until(condition):

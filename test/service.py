@@ -1,0 +1,51 @@
+"""What the scripts share: starting the built server, and calling it."""
+import http.client
+import json
+import os
+import subprocess
+import threading
+
+PORT = int(os.environ["PORT"])
+MAX_WAITING = 50_000
+
+local = threading.local()
+
+
+def send(method, path, token, body=None):
+    if not hasattr(local, "connection"):
+        local.connection = http.client.HTTPConnection("127.0.0.1", PORT, timeout=60)
+    headers = {"content-type": "application/json"}
+    if token:
+        headers["authorization"] = f"Bearer {token}"
+    local.connection.request(method, path, None if body is None else json.dumps(body), headers)
+    response = local.connection.getresponse()
+    text = response.read()
+    return response.status, json.loads(text) if text else None
+
+
+def call(method, path, token, status, body=None):
+    got, reply = send(method, path, token, body)
+    assert got == status, (method, path, got, reply)
+    return reply
+
+
+def start_server():
+    settings = {"RUNNER_URL": f"http://127.0.0.1:{PORT + 1}", "RUNNER_TOKEN": "secret"}
+    server = subprocess.Popen(
+        [os.environ["PROGRAM"]],
+        env=os.environ | settings,
+        stdout=subprocess.PIPE,
+        stderr=open("server.log", "a"),
+    )
+    assert server.stdout.readline(), "the server didn't start"
+    local.__dict__.clear()
+    return server
+
+
+def new_class(name):
+    """Returns the path of a new team's class, and a key for its scripts."""
+    session = call("POST", "/join", None, 200, {"name": name, "password": "a long password"})["token"]
+    team = "/teams/" + call("POST", "/teams", session, 201, {"name": name})["id"]
+    key = call("POST", f"{team}/keys", session, 201, {"label": "script"})["key"]
+    call("POST", f"{team}/classes", key, 201, {"name": "reindex"})
+    return f"{team}/classes/reindex", key
