@@ -45,10 +45,13 @@ test "no sequence of requests breaks a rule" (seed: request_search.Seed) {
   request_search.run(with_server, seed, set_up_customer)
 }
 
-// This runs in two worlds, and Ann submits her job in only one. Then Bo and a guest try every
+type Secret = waiting_job | input | mask | member | key
+
+// This runs in two worlds, which differ in one thing that Ann does. Then Bo and a guest try every
 // route, and the test fails if they're sent anything different.
-test "nobody else can tell that a team has a job waiting" {
-  set_time_limit(2m)
+test "nobody else can tell what jobs, inputs, masks, members or keys a team has" {
+  set_time_limit(5m)
+  secret = each(Secret.all)
   two_worlds.run(with_server, worlds => {
     (ann, bo) = (new_team("ann"), new_team("bo"))
     for team in [ann, bo] {
@@ -56,10 +59,32 @@ test "nobody else can tell that a team has a job waiting" {
       _ = team.mask("reindex")
     }
 
-    _ = worlds.secretly(
-      owner: ann.client,
-      outsiders: [bo.client, anonymous()],
-      () => ann.submit("reindex", "orders"),
-    )
+    ann.add_class("backup")
+    _ = sign_up("cy")
+    cy_id = bo.add_member("cy")
+    outsiders = [bo.client, anonymous()]
+    if secret is :input {
+      _ = worlds.secretly_either(
+        owner: ann.client,
+        outsiders: outsiders,
+        () => ann.submit("reindex", "orders", "short"),
+        () => ann.submit("reindex", "orders", "something longer"),
+      )
+    } else {
+      _ = worlds.secretly(owner: ann.client, outsiders: outsiders, () => match secret {
+        :waiting_job | :input => ann.submit("reindex", "orders")
+        :mask => ann.post("/classes/backup/masks", "\{}")
+        :member => ann.post("/members", `{"name":"cy"}`)
+        :key => ann.post("/keys", `{"label":"nightly"}`)
+      })
+    }
+
+    // The test can't make up these two requests.
+    for client in outsiders {
+      for team in [ann, bo] {
+        _ = client.delete("{team.path}/members/{cy_id}")
+        _ = client.post("{team.path}/keys", `{"label":"nightly"}`)
+      }
+    }
   })
 }
