@@ -9,6 +9,8 @@ import ./state { Class, ClassId, State }
 pub check Insider { pub readonly team: Text }
 
 pub fn reader(state: State, caller: SignedIn<Text>, team: Str) -> Insider {
+  claim succeeds == state.seats.has((team, caller.id))
+
   insider(state, caller.id, team)
 }
 

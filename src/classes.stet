@@ -80,6 +80,8 @@ fn list_classes(
   team: Str,
   wanted: PageWanted,
 ) -> Page<ClassView> {
+  claim if succeeds { access.reader(_, caller, team) returned _ }
+
   now = Clock.now()
   database.read(request, state => {
     classes = state.classes.all().under(access.reader(state, caller, team).team)
@@ -90,6 +92,8 @@ fn list_classes(
 }
 
 fn show_class(caller: SignedIn<Text>, request: Request, team: Str, class: Str) -> ClassView {
+  claim if succeeds { access.reader(_, caller, team) returned _ }
+
   now = Clock.now()
   database.read(request, state => {
     (_, found) = access.reader(state, caller, team).class(state, class)
@@ -161,6 +165,8 @@ fn list_waiting(
   class: Str,
   wanted: PageWanted,
 ) -> Page<JobView> {
+  claim if succeeds { access.reader(_, caller, team) returned _ }
+
   database.read(request, state => {
     (class_id, _) = access.reader(state, caller, team).class(state, class)
     jobs = state.waiting.all_by(it => it.line).under(class_id)
@@ -177,6 +183,8 @@ fn list_running(
   class: Str,
   wanted: PageWanted,
 ) -> Page<RunView> {
+  claim if succeeds { access.reader(_, caller, team) returned _ }
+
   database.read(request, state => {
     (class_id, _) = access.reader(state, caller, team).class(state, class)
     runs = state.running.all().under(class_id)

@@ -55,6 +55,8 @@ fn listen(
   team: Str,
   wanted: EventsWanted,
 ) {
+  claim before news(seen, told_team, _) { told_team == team and seen.seats.has((team, caller.id)) }
+
   _ = updates.long_poll(request, caller.id, updates.PollOptions {}, edit out, () => {
     state = database.state()
     wanted.after != some(latest_number(state, access.reader(state, caller, team).team))

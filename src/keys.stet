@@ -42,6 +42,8 @@ fn create_key(caller: SignedIn<Text>, request: Request, team: Str) -> Response {
 data KeyList is Json { items: List<api_keys.Key> }
 
 fn list_keys(caller: SignedIn<Text>, team: Str) -> KeyList {
+  claim if succeeds { access.reader(_, caller, team) returned _ }
+
   insider = access.reader(database.state(), caller, team)
   KeyList { items: api_keys.list(database.members(), :team(insider.team)) }
 }

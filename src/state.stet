@@ -160,7 +160,7 @@ pub State is saved_state.Stored {
 
   fn rules(before: State, after: State, edit tx: Tx) {
     // A new table won't compile until it's listed here.
-    State { teams, seats, classes, waiting, running, events: _ } = after
+    State { teams, seats, classes, waiting, running, events } = after
 
     teams_are_fixed = teams.all_old_rows(before.teams, _ => false)
     kept_teams_are_fixed = tx.keeps_rule("a team stays as it was founded", teams_are_fixed)
@@ -182,6 +182,13 @@ pub State is saved_state.Stored {
     kept_changed_by_insiders =
       tx.keeps_rule("no outsider changes a team's classes", changed_by_insiders)
     proved require kept_changed_by_insiders
+
+    told_by_insiders = events.all_changes(before.events, ((team, _), _, _) => {
+      tx.user_id == "" or before.seats.has((team, tx.user_id))
+    })
+
+    kept_told_by_insiders = tx.keeps_rule("no outsider changes a team's events", told_by_insiders)
+    proved require kept_told_by_insiders
 
     submitted_by_insiders = waiting.all_changes(before.waiting, ((team, _, _), _, job) => {
       job is none or before.seats.has((team, tx.user_id))

@@ -52,6 +52,9 @@ test "an outsider can't change a team" {
   expect broken_rule("", state => submit(edit state, "new")).contains("only a team submits")
   expect broken_rule("bo", state => state.seats.remove(("team", "ann"))).contains("who is in it")
   expect broken_rule("ann", state => state.teams.remove("team")).contains("as it was founded")
+
+  event = Event { kind: :class_reopened, at: noon, class: "reindex", job: none }
+  expect broken_rule("bo", state => state.events.insert(("team", 1), event)).contains("events")
 }
 
 test "a merge has to be counted once, and keep its place" {

@@ -74,6 +74,8 @@ fn list_members(
   team: Str,
   wanted: PageWanted,
 ) -> Page<MemberView> {
+  claim if succeeds { access.reader(_, caller, team) returned _ }
+
   // The accounts are read second, so that they have everyone who has a seat.
   (saved, accounts) = (database.state(), database.members())
   saved_state.read(request, saved, state => {
