@@ -88,7 +88,9 @@ test "an input is any JSON of up to 8 KiB, and is kept as it was written" {
     // The quotes take two bytes.
     expect team.submit("reindex", "large", "x".repeat(8190)).status() == 202
     expect team.submit("reindex", "large", "x".repeat(8191)).status() == 413
-    expect team.submit("reindex", "").status() == 400
+    for (size, status) in [(0, 400), (256, 202), (257, 400)] {
+      expect team.submit("reindex", "k".repeat(size)).status() == status
+    }
   })
 }
 
