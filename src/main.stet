@@ -16,7 +16,7 @@ import ./events
 import ./keys
 import ./line
 import ./masks
-import ./runner
+import ./runner { Runner }
 import ./state { database, Job }
 import ./teams
 import ./turns { Turns }
@@ -27,6 +27,9 @@ claim never uses Job.new except [classes.submit_job]
 
 // A job only gets a worker by a turn.
 claim never uses line.start except [Turns.give_worker]
+
+// A job is only sent to the runner after a look at its class's masks.
+claim never uses Runner.run except [workers.call_runner]
 
 // A job only ends when the runner's answer is saved.
 claim never uses line.end except [workers.save_outcome]

@@ -103,6 +103,10 @@ pub fn Turns.give_worker(self, edit state: State, turn_id: Str, now: Moment) -> 
     workers_in_use(state) <= @workers and (workers_of(state, turn.key.0) - 1) * 4 < @workers
   }
 
+  // It serves the class that's chosen, whenever one is.
+  claim last Turns.next_class returned chosen
+    and if result is some(turn) { chosen == some((turn.key.0, turn.key.1)) } else { chosen is none }
+
   class_id = try @next_class(state, now)
   busy = state.running.count_by(it => it.working, class_id.0)
   key = line.start(edit state, class_id, now) else panic("the class was ready")
