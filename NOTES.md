@@ -32,7 +32,7 @@
 - Setting the server's clock back doesn't undo a mask that has begun.
 - A free worker goes to the team that has the fewest, and teams that are level take turns. One team
   gets at most a quarter of the workers, rounded up, even if the rest are idle. Within a team, the
-  class that has waited longest for a turn goes first.
+  class that has waited longest for a turn goes first. A restart begins the teams' round again.
 - A job that had a worker, but hadn't reached the runner when a mask began, is held. It's still
   listed as running, with `is_held`, and goes on ahead of the line when the class reopens.
 - A job is never given up. Until the runner reports its end, it keeps its key and, unless it's held,
