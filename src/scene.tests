@@ -1,5 +1,7 @@
 // What the tests of the whole server share. They run it on a simulated network, disk and clock.
+import fake_net
 import json
+import net
 import server/scenarios { Reply, TestClient, anonymous, as_user, checkpoint, peer_address }
 import ./main
 
@@ -76,4 +78,10 @@ pub fn TestTeam.events(self, after: Int) -> List<HeardEvent> {
 
 pub fn TestTeam.event_kinds(self, after: Int) -> List<Text> {
   @events(after).map(event => event.kind)
+}
+
+// Connections to the runner get no answer, as when its machine is off, until `heal_network`.
+pub fn cut_off_runner() {
+  runner_port = fake_net.Network.peer_port("runner") else panic("the server has a runner")
+  scenarios.main_host().block_port(scenarios.main_host(), net.Port(runner_port))
 }

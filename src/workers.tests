@@ -1,6 +1,6 @@
-import server/scenarios { Peers, kill, set_peer, start, wait }
+import server/scenarios { Peers, heal_network, kill, set_peer, start, wait }
 import ./fake_runner { FakeRunner, summary }
-import ./scene { TestTeam, new_team, with_server }
+import ./scene { TestTeam, cut_off_runner, new_team, with_server }
 
 // The server has eight workers, so a team gets two.
 with scenarios, Peers = FakeRunner {}
@@ -173,5 +173,18 @@ test "a job that began before a mask and a crash is seen to end during the mask"
     start([])
     wait(20s)
     expect count(team, "running") == 0 and count(team, "succeeded") == 1
+  })
+}
+
+test "a job isn't sent when the runner's machine comes back during a mask" {
+  with_class(team => {
+    cut_off_runner()
+    _ = team.submit("reindex", "orders")
+    wait(1s)
+    _ = team.mask("reindex")
+    wait(5m)
+    heal_network()
+    wait(2m)
+    expect Peers.jobs.is_empty()
   })
 }
