@@ -1,0 +1,54 @@
+// What reaches the runner during a mask, if calls to it were going wrong as the mask began.
+import server/scenarios { Peers, becomes_true, heal_network, set_peer, wait }
+import ./fake_runner { FakeRunner, summary }
+import ./scene { TestTeam, cut_off_runner, new_team, with_server }
+
+with scenarios, Peers = FakeRunner {}
+
+fn with_class(scene: fn(TestTeam)) {
+  with_server(() => {
+    team = new_team("ann")
+    team.add_class("reindex")
+    scene(team)
+  })
+}
+
+type Outage = refuses | is_cut_off | stalls | hangs_up | is_busy
+
+fn begin(outage: Outage) {
+  match outage {
+    :refuses => set_peer("runner", :down)
+    :is_cut_off => cut_off_runner()
+    :stalls => set_peer("runner", :stall)
+    :hangs_up => set_peer("runner", :drop)
+    :is_busy => set_peer("runner", :status(503))
+  }
+}
+
+fn end_outage() {
+  heal_network()
+  set_peer("runner", :ok)
+}
+
+type SecondsBefore = Int where 1 <= it <= 70
+type SecondsAfter = Int where 5 <= it <= 700
+
+test "once a mask is five seconds old, the end of an outage sends the runner no work" (
+  before_mask: SecondsBefore,
+  after_mask: SecondsAfter,
+) {
+  set_time_limit(2m)
+  with_class(team => {
+    begin(each(Outage.all))
+    _ = team.submit("reindex", "orders")
+    wait(1s * before_mask)
+    mask = team.mask("reindex")
+    wait(1s * after_mask)
+    end_outage()
+    wait(12m)
+    expect Peers.jobs.is_empty()
+
+    _ = team.delete(mask)
+    expect becomes_true(1s, () => summary(Peers.jobs) == ["orders="])
+  })
+}
