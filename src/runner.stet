@@ -8,11 +8,15 @@ import ./state { Job, KeyId, Outcome }
 pub const call_timeout = 10m
 const max_report_bytes = 65_536
 
+// The masks are looked at before each call, so a call mustn't wait long to leave.
+const connect_timeout = 5s
+
 pub type Runner { api: web.Client }
 
 pub fn configured() -> Runner {
   api = web.from_env(url: "RUNNER_URL", bearer: "RUNNER_TOKEN")
-  Runner { api: web.Client { ..api, timeout: call_timeout } }
+  network = web.Network { connect_timeout }
+  Runner { api: web.Client { ..api, timeout: call_timeout, network } }
 }
 
 data Order is Json { team: Text, class: Text, key: Text, input: RawJson, merged: Int }
