@@ -188,3 +188,16 @@ test "a job isn't sent when the runner's machine comes back during a mask" {
     expect Peers.jobs.is_empty()
   })
 }
+
+test "a job isn't held while a call may still bring it to the runner" {
+  with_class(team => {
+    set_peer("runner", :late(20s))  // as from a gateway that gives up, but passes the call on
+    _ = team.submit("reindex", "orders")
+    wait(100ms)
+    _ = team.mask("reindex")
+    set_peer("runner", :ok)
+    wait(2m)
+    expect summary(Peers.jobs) == ["orders="]
+    expect team.event_kinds(after: 0) == ["job_started", "class_masked", "job_succeeded"]
+  })
+}
