@@ -31,8 +31,9 @@ claim never uses line.start except [Turns.give_worker]
 // A job is only sent to the runner after a look at its class's masks.
 claim never uses Runner.run except [workers.call_runner]
 
-// A job only ends when the runner's answer is saved.
+// A job only ends, or is held, when the runner's answer is saved.
 claim never uses line.end except [workers.save_outcome]
+claim never uses line.hold except [workers.save_outcome]
 
 fn add_routes(edit router: http.Router<Text>) {
   accounts.add_routes(edit router)

@@ -52,3 +52,27 @@ test "once a mask is five seconds old, the end of an outage sends the runner no 
     expect becomes_true(1s, () => summary(Peers.jobs) == ["orders="])
   })
 }
+
+// The mask begins before the job's second try is due.
+test "whatever fails, a job that's held doesn't run until its class reopens" {
+  set_time_limit(5m)
+  with_class(team => {
+    mask = team.mask("reindex", from: 500ms)
+    careful = TestTeam { ..team, client: team.client.with_header("idempotency-key", "k") }
+    simulate(() => {
+      _ = careful.submit("reindex", "orders")
+      wait(2s)
+    })
+
+    expect careful.submit("reindex", "orders").status() == 202
+    wait(15m)
+
+    // The job has ended if the runner ever had it. Otherwise it's waiting or held.
+    expect team.get("/classes/reindex").int_at("succeeded") == Peers.jobs.size
+    expect Peers.jobs.is_empty() or not team.event_kinds(after: 0).has("job_held")
+
+    _ = team.delete(mask)
+    wait(1m)
+    expect summary(Peers.jobs) == ["orders="]
+  })
+}

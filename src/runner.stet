@@ -60,6 +60,11 @@ pub fn Runner.ask_about(self, job: Job) -> Outcome? {
       and sent.status() == some(if result is none { 404 } else { 200 })
   }
 
+  // A 404 only counts once no earlier call can still arrive.
+  claim if succeeds and result is none {
+    Timer.sleep(30s) returned :woke and after Timer.sleep(_) returned _ { web.Client.send called }
+  }
+
   sent = @api.send(path_of(job), web.Request { max_body: max_report_bytes })
   if sent.status() == some(404) { none } else { outcome_of(sent) }
 }

@@ -120,6 +120,8 @@ fn save_outcome(edit state: State, edit tx: Tx, assignment: Assignment, answer: 
     ended == assignment.key_id() and answer == some(outcome)
   }
 
+  claim before line.hold(_, held) { held == assignment.key_id() and answer is none }
+
   tx.allow_when_full()
   key = assignment.key_id()
   job = running_job(state, key)
