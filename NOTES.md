@@ -33,12 +33,14 @@
 - A free worker goes to the team that has the fewest, and teams that are level take turns. One team
   gets at most a quarter of the workers, rounded up, even if the rest are idle. Within a team, the
   class that has waited longest for a turn goes first. A restart begins the teams' round again.
-- A job that had a worker, but hadn't reached the runner when a mask began, is held. It's still
-  listed as running, with `is_held`, and goes on ahead of the line when the class reopens.
+- A job that had a worker when a mask began, and that no call then under way brings to the runner,
+  is held. It takes 30 seconds to be sure of that, even if the mask is over sooner. The job is still
+  listed as running, with `is_held`. When the class reopens, it goes on ahead of the line, with a
+  second `job_started`.
 - A job is never given up. Until the runner reports its end, it keeps its key and, unless it's held,
   its worker. A call that brings no report is made again within a minute. To clear a job that's
   stuck, the operator has the runner report it as failed. A job that failed isn't run again.
 - Removing a member revokes the team's keys that they created, since they've seen them.
 - The order of starts is the order in which jobs get their workers. Jobs that are under way together
-  may reach the runner in another order, by milliseconds as a rule, or by up to a minute after an
+  may reach the runner in another order, by milliseconds as a rule, or by a minute or two after an
   outage of the runner.

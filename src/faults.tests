@@ -148,7 +148,7 @@ test "whatever fails, three teams share two workers, and a backlog holds up neit
 // ## Drawn requests
 
 type Key = a | b | c
-type Action = submit(Key) | toggle_mask | toggle_outage | let_jobs_end | crash
+type Action = submit(Key) | toggle_mask | toggle_outage | let_jobs_end | let_jobs_be_held | crash
 type Actions = List<Action> where it.size <= 20
 
 // A place in the line, with the newest job that was submitted to it.
@@ -180,11 +180,22 @@ fn expect_each_ran_in_order(team: TestTeam, slots: [Slot]) {
   expect class.int_at("succeeded") == slots.size
 }
 
-// A mask during an outage of the runner is what holds jobs.
 test "through masks, outages and crashes, the newest job in each place runs, in order" (
   actions: Actions,
 ) {
   set_time_limit(5m)
+  check_actions(actions)
+}
+
+// A mask during an outage of the runner is what holds jobs, and few draws get that far.
+test "the same is true when jobs are held, or the mask is lifted before they are" {
+  var actions: List<Action> = [:toggle_outage, :submit(:a), :submit(:b), :toggle_mask]
+  actions += [:toggle_outage, :submit(:c), :submit(:a), :submit(:c), :let_jobs_end]
+  actions.push(each(Action.let_jobs_be_held, :crash, :toggle_mask))
+  check_actions(actions + [:let_jobs_be_held])
+}
+
+fn check_actions(actions: [Action]) {
   with_class(team => {
     var slots = List<Slot>(), mask: Text? = none, is_down = false
     for i, action in actions {
@@ -201,6 +212,7 @@ test "through masks, outages and crashes, the newest job in each place runs, in 
           set_peer("runner", if is_down { :down } else { :ok })
         }
         :let_jobs_end => wait(job_time)
+        :let_jobs_be_held => wait(40s)
         :crash => {
           kill()
           start([])

@@ -11,6 +11,9 @@ const max_report_bytes = 65_536
 // The masks are looked at before each call, so a call mustn't wait long to leave.
 const connect_timeout = 5s
 
+// A call that has failed, or was cut off by a crash, may still reach the runner this much later.
+const late_call_limit = 30s
+
 pub type Runner { api: web.Client }
 
 pub fn configured() -> Runner {
@@ -52,7 +55,7 @@ pub fn Runner.run(self, key: KeyId, job: Job) -> Outcome {
   outcome_of(@api.send(path_of(job), call))
 }
 
-// Like `run`, but can't set the job off. Returns none if the job has never reached the runner.
+// Like `run`, but can't set the job off. Returns none if no call will bring it to the runner.
 pub fn Runner.ask_about(self, job: Job) -> Outcome? {
   claim before web.Client.send(_, path, call) { path == path_of(job) and call.method == "GET" }
   claim if succeeds {
@@ -65,8 +68,16 @@ pub fn Runner.ask_about(self, job: Job) -> Outcome? {
     Timer.sleep(30s) returned :woke and after Timer.sleep(_) returned _ { web.Client.send called }
   }
 
-  sent = @api.send(path_of(job), web.Request { max_body: max_report_bytes })
-  if sent.status() == some(404) { none } else { outcome_of(sent) }
+  question = web.Request { max_body: max_report_bytes }
+  first = @api.send(path_of(job), question)
+  if first.status() != some(404) { return outcome_of(first) }
+
+  if Timer.sleep(late_call_limit) is not :woke {
+    fail error.other("the wait for late calls to the runner was cut short")
+  }
+
+  second = @api.send(path_of(job), question)
+  if second.status() == some(404) { none } else { outcome_of(second) }
 }
 
 fn path_of(job: Job) -> Url { "/jobs/{job.id}" }
