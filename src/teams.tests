@@ -1,6 +1,6 @@
 import tasks
 import server/scenarios { anonymous, kill, start }
-import ./scene { new_team, sign_up, with_server }
+import ./scene { TestTeam, new_team, sign_up, with_server }
 
 with scenarios
 
@@ -84,5 +84,18 @@ test "a team has at most 1,000 members, and its scripts aren't counted" {
 
     _ = team.delete("/members/{ids[0]}")
     expect team.post("/members", body).status() == 201
+  })
+}
+
+test "a stranger who adds and removes an account doesn't spoil its retries in another team" {
+  with_server(() => {
+    (team, stranger) = (new_team("ann"), new_team("bo"))
+    team.add_class("reindex")
+    careful = TestTeam { ..team, client: team.client.with_header("idempotency-key", "k") }
+    first = careful.post("/classes/reindex/masks", `{}`)
+
+    _ = stranger.delete("/members/{stranger.add_member("ann")}")
+    again = careful.post("/classes/reindex/masks", `{}`)
+    expect again.status() == 201 and again.body == first.body
   })
 }
