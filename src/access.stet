@@ -1,9 +1,9 @@
 // Who may do what. Everyone with a seat in a team may act for it, and nobody else can tell that it
 // exists.
 import error
-import server/http { SignedIn }
+import server/http { Request, Response, SignedIn }
 import server/saved_state { Tx }
-import ./state { Class, ClassId, State }
+import ./state { Class, ClassId, database, State }
 
 // Shows that the caller has a seat in this team. Handlers take the team's id from here.
 pub check Insider { pub readonly team: Text }
@@ -16,6 +16,20 @@ pub fn reader(state: State, caller: SignedIn<Text>, team: Str) -> Insider {
 
 // Use this inside a change, so that a proof of the rules knows who it's for.
 pub fn writer(state: State, tx: Tx, team: Str) -> Insider { insider(state, tx.user_id, team) }
+
+// Makes a change for a caller who has a seat in the team.
+pub inline fn write(
+  request: Request,
+  caller: SignedIn<Text>,
+  team: Str,
+  change: saved_state.EditWith<State, Insider, Response>,
+) -> Response {
+  // A retry gets its stored reply and skips the change, so the seat is checked here too.
+  _ = reader(database.state(), caller, team)
+  database.write(request, caller, (state, tx) => {
+    change(edit state, edit tx, writer(state, tx, team))
+  })
+}
 
 fn insider(state: State, caller_id: Str, team: Str) -> Insider {
   claim succeeds == state.seats.has((team, caller_id))

@@ -59,8 +59,7 @@ fn class_view(name: Str, class: Class, now: Moment) -> ClassView {
 
 // A class has to be added before it's used, or a mask with a typo would seem to work.
 fn add_class(caller: SignedIn<Text>, request: Request, team: Str, new: NewClass) -> Response {
-  database.write(request, caller, (state, tx) => {
-    insider = access.writer(state, tx, team)
+  access.write(request, caller, team, (state, tx, insider) => {
     if state.classes.has((insider.team, new.name)) {
       fail error.conflict("The team already has that class.", code: "class_exists")
     }
@@ -125,8 +124,8 @@ fn submit_job(
     fail error.new(413, "An input may have {max_input_bytes} bytes.", code: "input_too_large")
   }
 
-  database.write(request, caller, (state, tx) => {
-    (class_id, _) = access.writer(state, tx, team).class(state, class)
+  access.write(request, caller, team, (state, tx, insider) => {
+    (class_id, _) = insider.class(state, class)
     key: KeyId = (class_id.0, class_id.1, new.key)
     if not state.waiting.has(key) and state.waiting.count_under(class_id.0) >= max_waiting_jobs {
       fail error.conflict("The team has too many jobs waiting.", code: "too_many_jobs")

@@ -49,8 +49,7 @@ fn list_keys(caller: SignedIn<Text>, team: Str) -> KeyList {
 }
 
 fn revoke_key(caller: SignedIn<Text>, request: Request, team: Str, id: Str) -> Response {
-  database.write(request, caller, (state, tx) => {
-    insider = access.writer(state, tx, team)
+  access.write(request, caller, team, (state, tx, insider) => {
     revoke(edit state, edit tx, insider, id)
     http.empty(204)
   })

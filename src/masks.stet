@@ -46,8 +46,8 @@ fn set_mask(
       and added.until == new.until
   }
 
-  database.write(request, caller, (state, tx) => {
-    (class_id, found) = access.writer(state, tx, team).class(state, class)
+  access.write(request, caller, team, (state, tx, insider) => {
+    (class_id, found) = insider.class(state, class)
     mask = Mask { id: tx.new_id(), from: new.from else tx.now, until: new.until }
     if mask.until is some(until) and (until <= mask.from or until <= tx.now) {
       fail error.bad_request(
@@ -75,8 +75,8 @@ fn lift_mask(caller: SignedIn<Text>, request: Request, team: Str, class: Str, id
       and every mask in was.masks { masks.has(mask) == (mask.id != id) }
   }
 
-  database.write(request, caller, (state, tx) => {
-    (class_id, found) = access.writer(state, tx, team).class(state, class)
+  access.write(request, caller, team, (state, tx, insider) => {
+    (class_id, found) = insider.class(state, class)
     if not found.masks.any(mask => mask.id == id) { fail error.not_found() }
 
     tx.allow_when_full()

@@ -51,8 +51,7 @@ data NewMember is Json { name: Text }
 data MemberView is Json { id: Text, name: Text, since: Moment }
 
 fn add_member(caller: SignedIn<Text>, request: Request, team: Str, new: NewMember) -> Response {
-  database.write(request, caller, (state, tx) => {
-    insider = access.writer(state, tx, team)
+  access.write(request, caller, team, (state, tx, insider) => {
     member = tx.members.by_name(new.name)
       else fail error.bad_request("Nobody has that name.", code: "no_such_account")
     if state.seats.has((insider.team, member.id)) {
@@ -88,8 +87,7 @@ fn list_members(
 }
 
 fn remove_member(caller: SignedIn<Text>, request: Request, team: Str, id: Str) -> Response {
-  database.write(request, caller, (state, tx) => {
-    insider = access.writer(state, tx, team)
+  access.write(request, caller, team, (state, tx, insider) => {
     if state.seats.get((insider.team, id))?.kind != some(:member) { fail error.not_found() }
     if state.seats.count_by(it => it.members, insider.team) == 1 {
       fail error.conflict("A team keeps its last member.", code: "last_member")
@@ -97,7 +95,6 @@ fn remove_member(caller: SignedIn<Text>, request: Request, team: Str, id: Str) -
 
     state.seats.remove((insider.team, id))
     keys.revoke_created_by(edit state, edit tx, insider, id)
-    tx.withhold_stored_responses(id)
     http.empty(204)
   })
 }
