@@ -9,6 +9,7 @@ import server/auth
 import server/config
 import server/http
 import server/members
+import server/rules
 import server/saved_state
 import ./accounts
 import ./classes
@@ -36,6 +37,16 @@ claim never uses line.end except [workers.save_outcome]
 claim never uses line.hold except [workers.save_outcome]
 
 fn add_routes(edit router: http.Router<Text>) {
+  // `State.rules` takes a change that has no caller for the server's own, so no route of ours may
+  // make one. Signing up and logging in are the library's.
+  claim never uses rules.no_caller except [
+    accounts.add_routes,
+    masks.add_timer,
+    workers.add_background_work,
+  ]
+
+  claim never uses rules.caller_or_anonymous
+
   accounts.add_routes(edit router)
   teams.add_routes(edit router)
   keys.add_routes(edit router)
