@@ -17,7 +17,8 @@
    replaced.
 4. A class's waiting jobs start in the order in which their keys were first submitted.
 5. A job that was accepted is never lost: it runs, or a newer one with its key does.
-6. Only a team's own members and scripts can see or change its jobs and masks.
+6. Only a team's own members and scripts can see or change its jobs and masks, and only its members
+   decide who those are.
 7. One team's backlog doesn't keep the other teams from the workers.
 
 ## Other rules

@@ -166,15 +166,22 @@ pub State is saved_state.Stored {
     kept_teams_are_fixed = tx.keeps_rule("a team stays as it was founded", teams_are_fixed)
     proved require kept_teams_are_fixed
 
-    seated_by_members = seats.all_changes(before.seats, ((team, _), _, _) => {
+    seated_by_insiders = seats.all_changes(before.seats, ((team, _), _, _) => {
       before.seats.has((team, tx.user_id)) or not before.teams.has(team)
     })
 
-    kept_seated_by_members =
-      tx.keeps_rule("only a team's members decide who is in it", seated_by_members)
-    proved require kept_seated_by_members
+    kept_seated_by_insiders =
+      tx.keeps_rule("no outsider decides who is in a team", seated_by_insiders)
+    proved require kept_seated_by_insiders
 
-    // The server's own changes have no caller.
+    // A proof doesn't know which routes take a script's key.
+    seated_by_people = seats.all_changes(before.seats, ((team, _), _, _) => {
+      before.seats.get((team, tx.user_id))?.kind != some(:script)
+    })
+
+    tx.guard_rule("no script decides who is in its team", seated_by_people)
+
+    // Only the server's own changes have no caller (main.stet).
     changed_by_insiders = classes.all_changes(before.classes, ((team, _), _, _) => {
       tx.user_id == "" or before.seats.has((team, tx.user_id))
     })

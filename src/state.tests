@@ -50,11 +50,22 @@ test "an outsider can't change a team" {
   expect broken_rule("ann", state => submit(edit state, "new")) == ""
   expect broken_rule("bo", state => submit(edit state, "new")).contains("no outsider")
   expect broken_rule("", state => submit(edit state, "new")).contains("only a team submits")
-  expect broken_rule("bo", state => state.seats.remove(("team", "ann"))).contains("who is in it")
+  expect broken_rule("bo", state => state.seats.remove(("team", "ann"))).contains("no outsider")
   expect broken_rule("ann", state => state.teams.remove("team")).contains("as it was founded")
 
   event = Event { kind: :class_reopened, at: noon, class: "reindex", job: none }
   expect broken_rule("bo", state => state.events.insert(("team", 1), event)).contains("events")
+}
+
+test "a script can't add or remove a member or a key" {
+  var before = busy_state()
+  before.seats.insert(("team", "key:1"), Seat { kind: :script, since: noon })
+  seat = Seat { kind: each(SeatKind.all), since: noon }
+  expect rule_broken_from(before, "ann", state => state.seats.insert(("team", "new"), seat)) == ""
+  expect rule_broken_from(before, "key:1", state => state.seats.insert(("team", "new"), seat))
+    .contains("no script")
+  expect rule_broken_from(before, "key:1", state => state.seats.remove(("team", "ann")))
+    .contains("no script")
 }
 
 test "a merge has to be counted once, and keep its place" {
