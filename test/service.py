@@ -17,7 +17,9 @@ def send(method, path, token, body=None):
     headers = {"content-type": "application/json"}
     if token:
         headers["authorization"] = f"Bearer {token}"
-    local.connection.request(method, path, None if body is None else json.dumps(body), headers)
+    if isinstance(body, dict):
+        body = json.dumps(body)
+    local.connection.request(method, path, body, headers)
     response = local.connection.getresponse()
     text = response.read()
     return response.status, json.loads(text) if text else None
