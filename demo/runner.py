@@ -15,13 +15,13 @@ class Runner(ThreadingHTTPServer):
         self.outcomes = {}  # by job id, and None while the job runs
         self.lock = threading.Lock()
 
-    def run_once(self, job_id, job):
+    def run_once(self, job_id, body):
         with self.lock:
             if job_id in self.outcomes:
                 return
             self.outcomes[job_id] = None
         try:
-            self.work(job)
+            self.work(json.loads(body))  # A job that can't be read fails, or it would never end.
             self.outcomes[job_id] = "succeeded"
         except Exception:
             self.outcomes[job_id] = "failed"
@@ -29,17 +29,17 @@ class Runner(ThreadingHTTPServer):
 
 class Handler(BaseHTTPRequestHandler):
     def do_PUT(self):
-        self.answer(json.loads(self.rfile.read(int(self.headers["content-length"]))))
+        self.answer(self.rfile.read(int(self.headers["content-length"])))
 
     def do_GET(self):
         self.answer(None)
 
-    def answer(self, job):
+    def answer(self, body):
         if self.headers["authorization"] != f"Bearer {self.server.token}":
             return self.reply(401, {})
         job_id = self.path.removeprefix("/jobs/")
-        if job is not None:
-            self.server.run_once(job_id, job)
+        if body is not None:
+            self.server.run_once(job_id, body)
         if job_id not in self.server.outcomes:
             return self.reply(404, {})
         outcome = self.server.outcomes[job_id]
