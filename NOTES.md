@@ -1,8 +1,22 @@
 # Notes
 
 ## Open questions
+- **Who may sign up?** Here anyone who can reach the service, and the limits are for each team. So
+  one account can take every worker, with long jobs in four teams. It can also fill memory, with
+  10 GB in twenty teams. Then everyone's new jobs get 507, and if it goes on adding masks, so may
+  their lifts. The alternative is that the operator admits each team.
+- **Must jobs reach the runner in order?** Here they only get their workers in order. Jobs that are
+  under way together may arrive in another, by milliseconds as a rule. But a job whose call fails is
+  passed by the rest of its line until it's tried again, a second to a minute or two later. The
+  alternative is that the runner confirms each job at once, and the next in its class waits for
+  that.
+- **Does joining a team take the account's consent?** Here it doesn't. So a stranger can put a team
+  with a familiar name in someone's list, and can leave them as its last member, who can't leave.
+  The alternative is an invitation.
 - **What is it to run a job?** The spec doesn't say. Here a worker hands the job to the platform's
   runner, an HTTP service that the operator names, and the job runs until that says how it ended.
+  It *starts* when it gets its worker, so one that starts just before a mask may reach the runner
+  some seconds into it. The alternative is that the runner asks before it begins each job.
 - **Is a key shared between classes?** Here it isn't. A key belongs to one class of one team, so
   that a reindex of `orders` can't replace a backup of `orders`.
 - **May a job pass one whose key is still running?** Here it may not, since the spec gives the order
@@ -22,9 +36,10 @@
 7. One team's backlog doesn't keep the other teams from the workers.
 
 ## Other rules
-- A team's members are equals. Any of them can add an account by its name, without asking its
-  owner, and remove any member but the last.
-- To anyone outside a team, its routes answer 404.
+- A team's members are equals. Any of them can add an account by its name, and remove any member but
+  the last.
+- To anyone outside a team, its routes answer 404, even to a retry of a write that they made as a
+  member.
 - A class has to be added before it's used, so that a mask on a mistyped name is refused.
 - A replacement has an id of its own. A request that's repeated under its `idempotency-key` isn't a
   second job, and isn't counted as merged.
@@ -42,6 +57,3 @@
   its worker. A call that brings no report is made again within a minute. To clear a job that's
   stuck, the operator has the runner report it as failed. A job that failed isn't run again.
 - Removing a member revokes the team's keys that they created, since they've seen them.
-- The order of starts is the order in which jobs get their workers. Jobs that are under way together
-  may reach the runner in another order, by milliseconds as a rule, or by a minute or two after an
-  outage of the runner.
