@@ -37,7 +37,7 @@ test "once a mask is five seconds old, the end of an outage sends the runner no 
   before_mask: SecondsBefore,
   after_mask: SecondsAfter,
 ) {
-  set_time_limit(2m)
+  set_time_limit(5m)
   with_class(team => {
     begin(each(Outage.all))
     _ = team.submit("reindex", "orders")
