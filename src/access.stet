@@ -1,9 +1,39 @@
 // Who may do what. Everyone with a seat in a team may act for it, and nobody else can tell that it
-// exists.
+// exists. The operator founds teams, and does nothing else.
 import error
+import settings
+import server/auth
+import server/config
 import server/http { Request, Response, SignedIn }
+import server/members
 import server/saved_state { Tx }
-import ./state { Class, ClassId, database, State }
+import ./state { Class, ClassId, database, operator_id, State }
+
+const min_token_chars = 16
+
+pub fn configured_operator() -> config.Tokens {
+  token =
+    settings.secret("OPERATOR_TOKEN") else fail config.invalid("OPERATOR_TOKEN", "it isn't set")
+  if token.expose().char_count() < min_token_chars {
+    fail config.invalid("OPERATOR_TOKEN", "it needs at least {min_token_chars} characters")
+  }
+
+  config.token_from_env("OPERATOR_TOKEN", operator_id)
+}
+
+// The operator's token only works on a route that asks for its kind.
+pub fn sign_in(request: http.SignInRequest, operator: config.Tokens) -> auth.SignIn<Text> {
+  if auth.verify_token(request.bearer(), operator) is some(proof) {
+    return auth.restrict_to_routes_of_kind("operator", auth.by_proof(proof, 0))
+  }
+
+  members.identify_caller(request, database.members())
+}
+
+// Use this inside a change, so that a proof of the rules knows who it's for.
+pub fn require_operator(tx: Tx) {
+  if tx.user_id != operator_id { fail error.forbidden() }
+}
 
 // Shows that the caller has a seat in this team. Handlers take the team's id from here.
 pub check Insider { pub readonly team: Text }

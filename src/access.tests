@@ -1,5 +1,8 @@
-import server/scenarios { Call, TestClient, served_routes }
-import ./scene { TestTeam, new_team, sign_up, with_server }
+import server/scenarios {
+  Call, TestClient, peer_address, count_files_containing, run_command, served_routes, start,
+}
+import ./main
+import ./scene { TestTeam, new_team, operator, sign_up, with_server, with_token }
 
 with scenarios
 
@@ -42,5 +45,44 @@ test "what a retry gets depends on its sender's seat in that team, and in no oth
 
     expect team.delete("/members/{cy_id}").status() == 204
     expect send_all(writes).all(((status, _)) => status == 404)
+  })
+}
+
+test "the operator's token opens no other route, and can't tell that a team exists" {
+  with_server(() => {
+    team = new_team("ann")
+    var calls = every_write(team, operator())
+    for (method, pattern) in served_routes() {
+      if method == "GET" and pattern.starts_with("/teams") {
+        path = pattern.replace("/teams/:team", team.path).replace(":class", "reindex")
+        expect team.client.get(path).status() == 200
+        calls.push(operator().new_request(method, path, ""))
+      }
+    }
+
+    calls.push(operator().new_request("POST", "/logout", ""))
+    replies = send_all(calls)
+    expect replies.all(((status, _)) => status == 401)
+    missing = "/teams/{"0".repeat(32)}"
+    expect replies
+      == send_all(calls.map(call => Call { ..call, path: call.path.replace(team.path, missing) }))
+  })
+}
+
+test "the server only starts with an operator's token of 16 characters" {
+  settings: [Str] = ["RUNNER_URL={peer_address("runner")}", "RUNNER_TOKEN=token"]
+  scenarios.run(main.main, autostart: false, settings: settings, () => {
+    for setting in ["", "OPERATOR_TOKEN={"x".repeat(15)}", "OPERATOR_TOKEN={"é".repeat(15)}"] {
+      refused = run_command(setting)
+      expect refused.exit_code == 2 and refused.stderr.contains("OPERATOR_TOKEN")
+      expect count_files_containing("") == 0
+    }
+
+    token = "x".repeat(16)
+    start(["OPERATOR_TOKEN={token}"])
+    _ = sign_up("ann")
+    founded = with_token("operator", token).post("/teams", `{"name":"Search","member":"ann"}`)
+    expect founded.status() == 201
+    expect count_files_containing("") > 0
   })
 }

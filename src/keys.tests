@@ -34,7 +34,7 @@ test "a script can't manage its team, or reach another" {
     (script, _) = team.new_script("nightly")
     expect script.post("/members", `{"name":"bo"}`).status() == 401
     expect script.post("/keys", `{"label":"spare"}`).status() == 401
-    expect script.client.post("/teams", `{"name":"Mine"}`).status() == 401
+    expect script.client.post("/teams", `{"name":"Mine","member":"ann"}`).status() == 401
     expect script.client.get("{other.path}/classes").status() == 404
   })
 }

@@ -5,12 +5,11 @@ import client
 import cores
 import settings
 import system
-import server/auth
 import server/config
 import server/http
-import server/members
 import server/rules
 import server/saved_state
+import ./access
 import ./accounts
 import ./classes
 import ./events
@@ -63,10 +62,6 @@ fn add_routes(edit router: http.Router<Text>) {
   router.health("/healthz", () => true)
 }
 
-fn sign_in(request: http.SignInRequest) -> auth.SignIn<Text> {
-  members.identify_caller(request, database.members())
-}
-
 pub fn main() {
   system.private_file_modes()  // so that this machine's other users can't read what it saves
   host = settings.host("HOST") else "127.0.0.1"
@@ -75,6 +70,7 @@ pub fn main() {
 
   // Check the settings first, since opening the data may upgrade it, and that can't be undone.
   http_config.validate(host)
+  operator = access.configured_operator()
   pool = Workers { count: workers.configured_count(), runner: runner.configured() }
 
   with saved_state.Store = database.open() {
@@ -84,7 +80,7 @@ pub fn main() {
           host,
           port,
           http_config,
-          sign_in,
+          request => access.sign_in(request, operator),
           http.coded_errors,
           add_routes,
           store: database.upkeep(),

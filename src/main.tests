@@ -3,7 +3,7 @@ import server/access_test { Customer }
 import server/request_search
 import server/scenarios { anonymous, wait }
 import server/two_worlds
-import ./scene { new_team, sign_up, with_server }
+import ./scene { new_team, operator, sign_up, with_server }
 
 with scenarios
 
@@ -24,6 +24,8 @@ fn set_up_customer(name: Str) -> Customer {
 
   Customer {
     people: [team.client, script.client],
+    staff: [operator()],
+    staff_only: ["POST /teams"],
     refused: [(script.client, "/teams/:team/members/*"), (script.client, "/teams/:team/keys/*")],
     leavers: [
       (spare, team.client.new_request("DELETE", "{team.path}/members/{spare_id}", "")),

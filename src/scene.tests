@@ -8,9 +8,23 @@ import ./main
 pub fn with_server(scene: fn()) { with_workers(8, scene) }
 
 pub fn with_workers(count: Int, scene: fn()) {
-  settings: [Str] = ["RUNNER_URL={peer_address("runner")}", "RUNNER_TOKEN=token", "WORKERS={count}"]
+  settings: [Str] = [
+    "OPERATOR_TOKEN={operator_token}",
+    "RUNNER_URL={peer_address("runner")}",
+    "RUNNER_TOKEN=token",
+    "WORKERS={count}",
+  ]
+
   scenarios.run(main.main, settings: settings, scene)
 }
+
+const operator_token = "the-operator-token"
+
+pub fn with_token(name: Str, token: Str) -> TestClient {
+  as_user(name).with_header("authorization", "Bearer {token}")
+}
+
+pub fn operator() -> TestClient { with_token("operator", operator_token) }
 
 pub fn sign_up(name: Str) -> TestClient {
   as_user(name).with_login(anonymous().post("/join", "name={name}&password={name}+password", :form))
@@ -21,7 +35,8 @@ pub data TestTeam { client: TestClient, path: Text }
 
 pub fn new_team(name: Str) -> TestTeam {
   client = sign_up(name)
-  id = client.post("/teams", json.object().put("name", "team of {name}").finish()).text_at("id")
+  body = json.object().put("name", "team of {name}").put("member", name).finish()
+  id = operator().post("/teams", body).text_at("id")
   TestTeam { client, path: "/teams/{id}" }
 }
 
@@ -64,7 +79,7 @@ data Window is json.Json { from: Moment?, until: Moment? }
 // Creates an API key. Returns the team as a script with that key sees it, and the key's id.
 pub fn TestTeam.new_script(self, label: Str) -> (TestTeam, Text) {
   key = @post("/keys", json.object().put("label", label).finish())
-  client = as_user(label).with_header("authorization", "Bearer {key.text_at("key")}")
+  client = with_token(label, key.text_at("key"))
   (TestTeam { client, path: @path }, key.text_at("id"))
 }
 

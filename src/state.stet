@@ -5,12 +5,11 @@ import server/store
 
 pub type TeamName = Text where not it.is_blank() and it.char_count() <= 80
 
-pub data Team { name: TeamName, founder: Text }
-pub data TeamIndexes { founder: store.Index<Text> }
+// Who the operator's changes are made for. No account or key has this id.
+pub const operator_id = "operator"
 
-pub TeamIndexes is store.Indexes<Text, Team> {
-  fn add_keys(edit self, _id: Text, team: Team) { @founder.add(team.founder) }
-}
+// `founder` is the operator, or in older data the account that founded the team.
+pub data Team { name: TeamName, founder: Text }
 
 // Whoever has a seat in a team may act for it.
 pub data Seat { kind: SeatKind, since: Moment }
@@ -136,7 +135,7 @@ pub data JobMention { id: Text, key: Text, merged: Int }
 pub data Event { kind: EventKind, at: Moment, class: Text, job: JobMention? }
 
 pub type State {
-  pub teams: store.Table<Text, Team, store.InMemory, TeamIndexes> = store.Table(),
+  pub teams: store.Table<Text, Team> = store.Table(),
 
   // By team and holder.
   pub seats: store.Table<(Text, Text), Seat, store.InMemory, SeatIndexes> = store.Table(),

@@ -2,39 +2,44 @@
 import error
 import json { Json }
 import server/http { Created, Request, Response, SignedIn }
-import server/saved_state
+import server/members
+import server/saved_state { Tx }
 import server/verbs { Verbs }
 import ./access
 import ./keys
 import ./paging { Page, PageWanted, page_of }
 import ./state { database, Seat, Team, TeamName }
 
-// Each team gets its own turns at the workers, so one account can't found any number of them.
-const max_teams_founded = 20
 const max_members = 1000
 
 pub fn add_routes(edit router: http.Router<Text>) {
-  router.write("POST /teams", found_team)
+  router.with(http.Options { caller_kinds: ["operator"] }, group => {
+    group.write("POST /teams", found_team)
+  })
+
   router.read("GET /teams", list_teams)
   router.write("POST /teams/:team/members", add_member)
   router.read("GET /teams/:team/members", list_members)
   router.write("DELETE /teams/:team/members/:id", remove_member)
 }
 
-data NewTeam is Json { name: TeamName }
+data NewTeam is Json { name: TeamName, member: Text }
 data TeamView is Json { id: Text, name: Text }
 
 fn found_team(caller: SignedIn<Text>, request: Request, new: NewTeam) -> Response {
   database.write(request, caller, (state, tx) => {
-    if state.teams.count_by(it => it.founder, tx.user_id) >= max_teams_founded {
-      fail error.conflict("You've founded too many teams.", code: "too_many_teams")
-    }
-
+    access.require_operator(tx)
+    member = account_named(tx, new.member)
     id = tx.new_id()
     state.teams.insert(id, Team { name: new.name, founder: tx.user_id })
-    state.seats.insert((id, tx.user_id), Seat { kind: :member, since: tx.now })
+    state.seats.insert((id, member.id), Seat { kind: :member, since: tx.now })
     Created(TeamView { id, name: new.name }).respond()
   })
+}
+
+fn account_named(tx: Tx, name: Str) -> members.Member {
+  tx.members.by_name(name)
+    else fail error.bad_request("Nobody has that name.", code: "no_such_account")
 }
 
 fn list_teams(caller: SignedIn<Text>, request: Request, wanted: PageWanted) -> Page<TeamView> {
@@ -52,8 +57,7 @@ data MemberView is Json { id: Text, name: Text, since: Moment }
 
 fn add_member(caller: SignedIn<Text>, request: Request, team: Str, new: NewMember) -> Response {
   access.write(request, caller, team, (state, tx, insider) => {
-    member = tx.members.by_name(new.name)
-      else fail error.bad_request("Nobody has that name.", code: "no_such_account")
+    member = account_named(tx, new.name)
     if state.seats.has((insider.team, member.id)) {
       fail error.conflict("They're already in the team.", code: "already_member")
     }

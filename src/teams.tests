@@ -1,29 +1,66 @@
 import tasks
-import server/scenarios { anonymous, kill, start }
-import ./scene { TestTeam, new_team, sign_up, with_server }
+import server/scenarios { anonymous, kill, start, stored_rows }
+import ./scene { TestTeam, new_team, operator, sign_up, with_server, with_token }
 
 with scenarios
 
-test "founding a team takes an account and a name" {
+const search = `{"name":"Search","member":"ann"}`
+
+test "the operator founds a team, whose only member is the account that it names" {
   with_server(() => {
     ann = sign_up("ann")
-    expect anonymous().post("/teams", `{"name":"Search"}`).status() == 401
-    expect ann.post("/teams", `{"name":" "}`).status() == 400
-    expect ann.post("/teams", `{"name":"Search"}`).text_at("name") == "Search"
+    founded = operator().post("/teams", search)
+    expect founded.status() == 201 and founded.text_at("name") == "Search"
+    expect ann.get("/teams").json_at("items") == "[{founded.body}]"
+
+    team = TestTeam { client: ann, path: "/teams/{founded.text_at("id")}" }
+    listed = team.get("/members")
+    expect listed.int_at("items.size") == 1 and listed.text_at("items.0.name") == "ann"
+    expect team.post("/keys", `{"label":"nightly"}`).status() == 201
+    team.add_class("reindex")
   })
 }
 
-test "an account founds at most 20 teams, even across a crash" {
+test "nobody else founds a team" {
   with_server(() => {
-    ann = sign_up("ann")
-    for _ in 0..20 {
-      expect ann.post("/teams", `{"name":"Search"}`).status() == 201
+    (ann, (script, _)) = (sign_up("ann"), new_team("bo").new_script("nightly"))
+    guesser = with_token("guesser", "not-the-operator-token")
+    for client in [ann, sign_up("operator"), script.client, guesser, anonymous()] {
+      for body in [search, `{"name":"Search"}`] {
+        expect client.post("/teams", body).status() == 401
+      }
     }
 
+    expect ann.get("/teams").int_at("items.size") == 0
+    expect stored_rows("teams").size == 1
+  })
+}
+
+test "founding a team takes a name and an account" {
+  with_server(() => {
+    _ = sign_up("ann")
+    refused = operator().post("/teams", `{"name":"Mail","member":"nobody"}`)
+    expect refused.status() == 400 and refused.text_at("error") == "no_such_account"
+    expect operator().post("/teams", `{"name":"Mail"}`).status() == 400
+    expect operator().post("/teams", `{"name":" ","member":"ann"}`).status() == 400
+    expect stored_rows("teams").is_empty()
+  })
+}
+
+test "a retry founds no second team, even across a crash, and an account may have over 20" {
+  with_server(() => {
+    ann = sign_up("ann")
+    careful = operator().with_header("idempotency-key", "k")
+    mail = `{"name":"Mail","member":"ann"}`
+    (first, twin) =
+      tasks.all(() => careful.post("/teams", mail), () => careful.post("/teams", mail))
     kill()
     start([])
-    expect ann.post("/teams", `{"name":"Search"}`).status() == 409
-    expect sign_up("bo").post("/teams", `{"name":"Search"}`).status() == 201
+    expect twin.body == first.body and careful.post("/teams", mail).body == first.body
+    expect ann.get("/teams").json_at("items") == "[{first.body}]"
+
+    for _ in 0..20 { expect operator().post("/teams", search).status() == 201 }
+    expect ann.get("/teams").int_at("items.size") == 21
   })
 }
 

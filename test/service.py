@@ -7,6 +7,7 @@ import threading
 
 PORT = int(os.environ["PORT"])
 MAX_WAITING = 50_000
+OPERATOR_TOKEN = "the-operator-token"
 
 local = threading.local()
 
@@ -32,7 +33,11 @@ def call(method, path, token, status, body=None):
 
 
 def start_server():
-    settings = {"RUNNER_URL": f"http://127.0.0.1:{PORT + 1}", "RUNNER_TOKEN": "secret"}
+    settings = {
+        "OPERATOR_TOKEN": OPERATOR_TOKEN,
+        "RUNNER_URL": f"http://127.0.0.1:{PORT + 1}",
+        "RUNNER_TOKEN": "secret",
+    }
     server = subprocess.Popen(
         [os.environ["PROGRAM"]],
         env=os.environ | settings,
@@ -47,7 +52,7 @@ def start_server():
 def new_class(name):
     """Returns the path of a new team's class, and a key for its scripts."""
     session = call("POST", "/join", None, 200, {"name": name, "password": "a long password"})["token"]
-    team = "/teams/" + call("POST", "/teams", session, 201, {"name": name})["id"]
+    team = "/teams/" + call("POST", "/teams", OPERATOR_TOKEN, 201, {"name": name, "member": name})["id"]
     key = call("POST", f"{team}/keys", session, 201, {"label": "script"})["key"]
     call("POST", f"{team}/classes", key, 201, {"name": "reindex"})
     return f"{team}/classes/reindex", key
