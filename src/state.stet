@@ -165,8 +165,18 @@ pub State is saved_state.Stored {
     kept_teams_are_fixed = tx.keeps_rule("a team stays as it was founded", teams_are_fixed)
     proved require kept_teams_are_fixed
 
+    founded_by_operator = teams.all_changes(before.teams, (_, _, _) => tx.user_id == operator_id)
+    kept_founded_by_operator = tx.keeps_rule("only the operator founds a team", founded_by_operator)
+    proved require kept_founded_by_operator
+
+    // So the rules below take the operator for an outsider. A proof doesn't know accounts' ids.
+    seats_no_operator =
+      seats.all_changes(before.seats, ((_, holder), _, _) => holder != operator_id)
+    tx.guard_rule("the operator has no seat", seats_no_operator)
+
+    // A team's first member comes with the team.
     seated_by_insiders = seats.all_changes(before.seats, ((team, _), _, _) => {
-      before.seats.has((team, tx.user_id)) or not before.teams.has(team)
+      before.seats.has((team, tx.user_id)) or (teams.has(team) and not before.teams.has(team))
     })
 
     kept_seated_by_insiders =

@@ -57,6 +57,27 @@ test "an outsider can't change a team" {
   expect broken_rule("bo", state => state.events.insert(("team", 1), event)).contains("events")
 }
 
+fn found(edit state: State, member: Str) {
+  state.teams.insert("new", Team { name: "Mail", founder: operator_id })
+  state.seats.insert(("new", member), Seat { kind: :member, since: noon })
+}
+
+test "only the operator founds a team, and it has no seat in any" {
+  expect broken_rule(operator_id, state => found(edit state, "ann")) == ""
+  expect broken_rule(each("ann", ""), state => found(edit state, "ann"))
+    .contains("only the operator")
+  expect broken_rule(operator_id, state => found(edit state, operator_id)).contains("no seat")
+
+  seat = Seat { kind: :member, since: noon }
+  expect broken_rule("ann", state => state.seats.insert(("team", operator_id), seat))
+    .contains("no seat")
+  expect broken_rule("ann", state => state.seats.insert(("new", "ann"), seat))
+    .contains("no outsider")
+  expect broken_rule(operator_id, state => state.seats.insert(("team", "bo"), seat))
+    .contains("no outsider")
+  expect broken_rule(operator_id, state => submit(edit state, "new")).contains("no outsider")
+}
+
 test "a script can't add or remove a member or a key" {
   var before = busy_state()
   before.seats.insert(("team", "key:1"), Seat { kind: :script, since: noon })
