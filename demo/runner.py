@@ -4,6 +4,7 @@ import json
 import os
 import threading
 from http.server import BaseHTTPRequestHandler, ThreadingHTTPServer
+from urllib.parse import urlsplit
 
 
 class Runner(ThreadingHTTPServer):
@@ -57,4 +58,5 @@ class Handler(BaseHTTPRequestHandler):
 
 
 if __name__ == "__main__":
-    Runner(9090, os.environ["RUNNER_TOKEN"], lambda job: print(job, flush=True)).serve_forever()
+    port = urlsplit(os.environ["RUNNER_URL"]).port
+    Runner(port, os.environ["RUNNER_TOKEN"], lambda job: print(job, flush=True)).serve_forever()

@@ -8,6 +8,7 @@ import threading
 PORT = int(os.environ["PORT"])
 MAX_WAITING = 50_000
 OPERATOR_TOKEN = "the-operator-token"
+PASSWORD = "a long password"
 
 local = threading.local()
 
@@ -49,9 +50,13 @@ def start_server():
     return server
 
 
+def log_in(name):
+    return call("POST", "/login", None, 200, {"name": name, "password": PASSWORD})["token"]
+
+
 def new_class(name):
     """Returns the path of a new team's class, and a key for its scripts."""
-    session = call("POST", "/join", None, 200, {"name": name, "password": "a long password"})["token"]
+    session = call("POST", "/join", None, 200, {"name": name, "password": PASSWORD})["token"]
     team = "/teams/" + call("POST", "/teams", OPERATOR_TOKEN, 201, {"name": name, "member": name})["id"]
     key = call("POST", f"{team}/keys", session, 201, {"label": "script"})["key"]
     call("POST", f"{team}/classes", key, 201, {"name": "reindex"})
