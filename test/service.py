@@ -33,7 +33,7 @@ def call(method, path, token, status, body=None):
     return reply
 
 
-def start_server():
+def start_server(**more_settings):
     settings = {
         "OPERATOR_TOKEN": OPERATOR_TOKEN,
         "RUNNER_URL": f"http://127.0.0.1:{PORT + 1}",
@@ -41,7 +41,7 @@ def start_server():
     }
     server = subprocess.Popen(
         [os.environ["PROGRAM"]],
-        env=os.environ | settings,
+        env=os.environ | settings | more_settings,
         stdout=subprocess.PIPE,
         stderr=open("server.log", "a"),
     )
@@ -54,9 +54,13 @@ def log_in(name):
     return call("POST", "/login", None, 200, {"name": name, "password": PASSWORD})["token"]
 
 
+def sign_up(name):
+    return call("POST", "/join", None, 200, {"name": name, "password": PASSWORD})["token"]
+
+
 def new_class(name):
     """Returns the path of a new team's class, and a key for its scripts."""
-    session = call("POST", "/join", None, 200, {"name": name, "password": PASSWORD})["token"]
+    session = sign_up(name)
     team = "/teams/" + call("POST", "/teams", OPERATOR_TOKEN, 201, {"name": name, "member": name})["id"]
     key = call("POST", f"{team}/keys", session, 201, {"label": "script"})["key"]
     call("POST", f"{team}/classes", key, 201, {"name": "reindex"})

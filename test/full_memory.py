@@ -1,0 +1,46 @@
+#!/usr/bin/env python3
+"""Fills the server with waiting jobs and then with scheduled masks, and lifts the mask that empties it."""
+import sys
+
+sys.dont_write_bytecode = True
+from filling import LATER, Team, at_once, fill, small_server, wait_until
+
+
+def check(team_count, keys_each):
+    with small_server("96M") as began:
+        classes = [f"class-{number}" for number in range(1000 // team_count)]
+        teams = [Team(f"ann{number}", classes, keys_each) for number in range(team_count)]
+        masks = [team.mask(classes[0]) for team in teams]
+        other = Team("bo", ["open", "masked"])
+        other_mask = other.mask("masked")
+        other.call("POST", "/masked/jobs", 202, {"key": "other"})
+
+        def submit(number):
+            job = {"key": str(number), "input": "x" * 8000}
+            return teams[number % team_count].send("POST", f"/{classes[0]}/jobs", job)
+
+        def schedule(number):
+            name = classes[1 + number // team_count % (len(classes) - 1)]
+            return teams[number % team_count].send("POST", f"/{name}/masks", LATER)
+
+        jobs, scheduled = fill(submit), fill(schedule)
+        print(f"{len(jobs)} jobs and {len(scheduled)} scheduled masks were accepted")
+        assert len(jobs) > 5000
+
+        # The masks that were refused have left nothing.
+        saved = sum(sum(at_once(lambda name: len(team.show(name)["masks"]), classes[1:])) for team in teams)
+        assert saved == len(scheduled)
+
+        other.lift(other.mask("open"))
+        other.lift(other_mask)
+        wait_until(lambda: began == ["other"], "the other team's job ran")
+
+        for team, mask in zip(teams, masks):
+            team.lift(mask)
+        wait_until(lambda: sum(team.show(classes[0])["succeeded"] for team in teams) == len(jobs), "all jobs ran")
+        assert sorted(began) == sorted(["other", *map(str, jobs)])
+        assert submit(0)[0] == 202 and schedule(0)[0] == 201
+
+
+check(team_count=1, keys_each=20)
+check(team_count=20, keys_each=1)
