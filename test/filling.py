@@ -1,11 +1,11 @@
 """What the scripts about a full server share."""
-import contextlib
 import itertools
 import pathlib
 import shutil
 import sys
 import threading
 import time
+import uuid
 from concurrent.futures import ThreadPoolExecutor
 
 sys.path.insert(0, str(pathlib.Path(__file__).resolve().parent.parent / "demo"))
@@ -16,21 +16,29 @@ CALLERS = 8
 LATER = {"from": "2030-01-01T00:00:00Z"}
 
 
-@contextlib.contextmanager
-def small_server(memory):
-    """Runs a new server and its runner, and yields the keys of the jobs that reach that."""
-    began = []
-    runner = Runner(PORT + 1, "secret", lambda job: began.append(job["key"]))
-    threading.Thread(target=runner.serve_forever, daemon=True).start()
-    shutil.rmtree("data", ignore_errors=True)
-    server = start_server(STET_MEMORY=memory)
-    try:
-        yield began
-    finally:
-        server.kill()
-        server.wait()
-        runner.shutdown()
-        runner.server_close()
+class Platform:
+    """A new server and its runner. `began` has the keys of the jobs that have reached that."""
+
+    def __init__(self, memory):
+        self.began = []
+        self.runner = Runner(PORT + 1, "secret", lambda job: self.began.append(job["key"]))
+        threading.Thread(target=self.runner.serve_forever, daemon=True).start()
+        shutil.rmtree("data", ignore_errors=True)
+        self.server = start_server(STET_MEMORY=memory)
+
+    def restart(self, memory):
+        self.server.kill()
+        self.server.wait()
+        self.server = start_server(STET_MEMORY=memory)
+
+    def __enter__(self):
+        return self
+
+    def __exit__(self, *_):
+        self.server.kill()
+        self.server.wait()
+        self.runner.shutdown()
+        self.runner.server_close()
 
 
 class Team:
@@ -42,15 +50,18 @@ class Team:
         self.path = f"/teams/{founded['id']}"
         created = [call("POST", f"{self.path}/keys", self.session, 201, {"label": "script"}) for _ in range(keys)]
         self.keys = itertools.cycle([each["key"] for each in created])
-        self.classes = classes
+        self.sends_retry_keys = False
         at_once(lambda name: self.call("POST", "", 201, {"name": name}), classes)
+
+    def retry_key(self):
+        return str(uuid.uuid4()) if self.sends_retry_keys else None
 
     # These paths are under the team's classes.
     def send(self, method, path, body=None):
-        return send(method, f"{self.path}/classes{path}", next(self.keys), body)
+        return send(method, f"{self.path}/classes{path}", next(self.keys), body, self.retry_key())
 
     def call(self, method, path, status, body=None):
-        return call(method, f"{self.path}/classes{path}", next(self.keys), status, body)
+        return call(method, f"{self.path}/classes{path}", next(self.keys), status, body, self.retry_key())
 
     def mask(self, name, window={}):
         """Returns the mask's path."""

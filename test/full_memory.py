@@ -3,11 +3,11 @@
 import sys
 
 sys.dont_write_bytecode = True
-from filling import LATER, Team, at_once, fill, small_server, wait_until
+from filling import LATER, Platform, Team, at_once, fill, wait_until
 
 
 def check(team_count, keys_each):
-    with small_server("96M") as began:
+    with Platform("96M") as platform:
         classes = [f"class-{number}" for number in range(1000 // team_count)]
         teams = [Team(f"ann{number}", classes, keys_each) for number in range(team_count)]
         masks = [team.mask(classes[0]) for team in teams]
@@ -33,12 +33,12 @@ def check(team_count, keys_each):
 
         other.lift(other.mask("open"))
         other.lift(other_mask)
-        wait_until(lambda: began == ["other"], "the other team's job ran")
+        wait_until(lambda: platform.began == ["other"], "the other team's job ran")
 
         for team, mask in zip(teams, masks):
             team.lift(mask)
         wait_until(lambda: sum(team.show(classes[0])["succeeded"] for team in teams) == len(jobs), "all jobs ran")
-        assert sorted(began) == sorted(["other", *map(str, jobs)])
+        assert sorted(platform.began) == sorted(["other", *map(str, jobs)])
         assert submit(0)[0] == 202 and schedule(0)[0] == 201
 
 

@@ -13,12 +13,14 @@ PASSWORD = "a long password"
 local = threading.local()
 
 
-def send(method, path, token, body=None):
+def send(method, path, token, body=None, retry_key=None):
     if not hasattr(local, "connection"):
         local.connection = http.client.HTTPConnection("127.0.0.1", PORT, timeout=60)
     headers = {"content-type": "application/json"}
     if token:
         headers["authorization"] = f"Bearer {token}"
+    if retry_key:
+        headers["idempotency-key"] = retry_key
     if isinstance(body, dict):
         body = json.dumps(body)
     local.connection.request(method, path, body, headers)
@@ -27,8 +29,8 @@ def send(method, path, token, body=None):
     return response.status, json.loads(text) if text else None
 
 
-def call(method, path, token, status, body=None):
-    got, reply = send(method, path, token, body)
+def call(method, path, token, status, body=None, retry_key=None):
+    got, reply = send(method, path, token, body, retry_key)
     assert got == status, (method, path, got, reply)
     return reply
 
