@@ -15,6 +15,8 @@ None.
    change them.
 7. One team's backlog doesn't keep the other teams from the workers.
 8. Only the operator brings a team into being.
+9. Nothing that any team has stored keeps a mask from being lifted, or an open class from being
+   masked at once. However full memory is, scheduled masks begin and end, and jobs run.
 
 ## Other rules
 - Anyone may sign up, and an account may be in any number of teams. The operator has no seat in any.

@@ -7,6 +7,7 @@ import server/config
 import server/http { Request, Response, SignedIn }
 import server/members
 import server/saved_state { Tx }
+import ./room { Need }
 import ./state { Class, ClassId, database, operator_id, State }
 
 const min_token_chars = 16
@@ -47,17 +48,22 @@ pub fn reader(state: State, caller: SignedIn<Text>, team: Str) -> Insider {
 // Use this inside a change, so that a proof of the rules knows who it's for.
 pub fn writer(state: State, tx: Tx, team: Str) -> Insider { insider(state, tx.user_id, team) }
 
-// Makes a change for a caller who has a seat in the team.
+// Makes a change for a caller who has a seat in the team, if there's room for what it says it
+// needs.
 pub inline fn write(
   request: Request,
   caller: SignedIn<Text>,
   team: Str,
-  change: saved_state.EditWith<State, Insider, Response>,
+  change: saved_state.EditWith<State, Insider, (Need, Response)>,
 ) -> Response {
   // A retry gets its stored reply and skips the change, so the seat is checked here too.
   _ = reader(database.state(), caller, team)
+  free = room.measure()
   database.write(request, caller, (state, tx) => {
-    change(edit state, edit tx, writer(state, tx, team))
+    (need, response) = change(edit state, edit tx, writer(state, tx, team))
+    if need is :urgent { tx.allow_when_full() }
+    free.admit(need)
+    response
   })
 }
 

@@ -2,6 +2,7 @@
 import server/http { Anyone, NoLimit, Request, Response, SignedIn }
 import server/members
 import server/verbs { Verbs }
+import ./room
 import ./state { database }
 
 pub fn add_routes(edit router: http.Router<Text>) {
@@ -16,10 +17,12 @@ pub fn add_routes(edit router: http.Router<Text>) {
 
 // server/members limits the rate of these two itself.
 fn join(_: Anyone<NoLimit>, request: Request) -> Response {
+  room.measure().admit(:new_data)
   members.sign_up_by_name(request, database)
 }
 
 fn log_in(_: Anyone<NoLimit>, request: Request) -> Response {
+  room.measure().admit(:session)
   members.log_in_by_name(request, database)
 }
 

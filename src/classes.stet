@@ -69,7 +69,7 @@ fn add_class(caller: SignedIn<Text>, request: Request, team: Str, new: NewClass)
     }
 
     state.classes.insert((insider.team, new.name), Class {})
-    Created(class_view(new.name, Class {}, tx.now)).respond()
+    (:new_data, Created(class_view(new.name, Class {}, tx.now)).respond())
   })
 }
 
@@ -131,8 +131,10 @@ fn submit_job(
       fail error.conflict("The team has too many jobs waiting.", code: "too_many_jobs")
     }
 
+    fits = state.waiting.get(key) is some(replaced) and input.size <= replaced.input.size
     job = line.submit(edit state, key, tx.new_id(), input, tx.now)
-    Accepted(Receipt { id: job.id, key: new.key, merged: job.merged }).respond()
+    receipt = Receipt { id: job.id, key: new.key, merged: job.merged }
+    (if fits { :replacement } else { :new_data }, Accepted(receipt).respond())
   })
 }
 

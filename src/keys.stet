@@ -7,6 +7,7 @@ import server/members
 import server/saved_state { Tx }
 import server/verbs { Verbs }
 import ./access { Insider }
+import ./room
 import ./state { database, Seat, State }
 
 pub fn add_routes(edit router: http.Router<Text>) {
@@ -23,6 +24,7 @@ fn create_key(caller: SignedIn<Text>, request: Request, team: Str) -> Response {
   // An outsider is refused here too, before the library could say that the team has too many keys.
   _ = access.reader(database.state(), caller, team)
   (password, label) = (account.password_if_sent(request), account.text_in(request, "label"))
+  free = room.measure()
   api_keys.create(
     request,
     caller,
@@ -33,6 +35,7 @@ fn create_key(caller: SignedIn<Text>, request: Request, team: Str) -> Response {
     rights: :team(team),
     (state, tx, key) => {
       insider = access.writer(state, tx, team)
+      free.admit(:new_data)
       state.seats.insert((insider.team, holder_id(key.id)), Seat { kind: :script, since: tx.now })
       http.json_of(201, key)
     },
@@ -51,7 +54,7 @@ fn list_keys(caller: SignedIn<Text>, team: Str) -> KeyList {
 fn revoke_key(caller: SignedIn<Text>, request: Request, team: Str, id: Str) -> Response {
   access.write(request, caller, team, (state, tx, insider) => {
     revoke(edit state, edit tx, insider, id)
-    http.empty(204)
+    (:removal, http.empty(204))
   })
 }
 

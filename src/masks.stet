@@ -7,7 +7,7 @@ import server/saved_state { Tx }
 import server/verbs { Verbs }
 import ./access
 import ./events
-import ./state { ClassId, database, Mask, State }
+import ./state { Class, ClassId, database, Mask, State }
 
 const max_masks = 100
 
@@ -60,11 +60,20 @@ fn set_mask(
       fail error.conflict("The class has too many masks.", code: "too_many_masks")
     }
 
-    // Maintenance can't wait for the server to have room.
-    tx.allow_when_full()
+    is_urgent = closes(found, mask, tx.now)
     save_masks(edit state, class_id, found.masks + [mask], tx.now)
-    Created(mask_view(mask)).respond()
+    (if is_urgent { :urgent } else { :new_data }, Created(mask_view(mask)).respond())
   })
+}
+
+// Whether the mask begins at once, on a class that would otherwise be open. A class can only have
+// one such mask, so there's always room for it.
+fn closes(class: Class, mask: Mask, now: Moment) -> Bool {
+  holds(mask, now) and not class.masks.any(other => holds(other, now))
+}
+
+fn holds(mask: Mask, now: Moment) -> Bool {
+  (mask.has_begun or mask.from <= now) and not (mask.until is some(until) and until <= now)
 }
 
 fn lift_mask(caller: SignedIn<Text>, request: Request, team: Str, class: Str, id: Str) -> Response {
@@ -79,9 +88,8 @@ fn lift_mask(caller: SignedIn<Text>, request: Request, team: Str, class: Str, id
     (class_id, found) = insider.class(state, class)
     if not found.masks.any(mask => mask.id == id) { fail error.not_found() }
 
-    tx.allow_when_full()
     save_masks(edit state, class_id, found.masks.filter(mask => mask.id != id), tx.now)
-    http.empty(204)
+    (:urgent, http.empty(204))
   })
 }
 

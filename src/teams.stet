@@ -8,6 +8,7 @@ import server/verbs { Verbs }
 import ./access
 import ./keys
 import ./paging { Page, PageWanted, page_of }
+import ./room
 import ./state { database, Seat, Team, TeamName }
 
 const max_members = 1000
@@ -27,9 +28,12 @@ data NewTeam is Json { name: TeamName, member: Text }
 data TeamView is Json { id: Text, name: Text }
 
 fn found_team(caller: SignedIn<Text>, request: Request, new: NewTeam) -> Response {
+  free = room.measure()
   database.write(request, caller, (state, tx) => {
     access.require_operator(tx)
     member = account_named(tx, new.member)
+    free.admit(:new_data)
+
     id = tx.new_id()
     state.teams.insert(id, Team { name: new.name, founder: tx.user_id })
     state.seats.insert((id, member.id), Seat { kind: :member, since: tx.now })
@@ -67,7 +71,7 @@ fn add_member(caller: SignedIn<Text>, request: Request, team: Str, new: NewMembe
     }
 
     state.seats.insert((insider.team, member.id), Seat { kind: :member, since: tx.now })
-    Created(MemberView { id: member.id, name: member.name, since: tx.now }).respond()
+    (:new_data, Created(MemberView { id: member.id, name: member.name, since: tx.now }).respond())
   })
 }
 
@@ -99,6 +103,6 @@ fn remove_member(caller: SignedIn<Text>, request: Request, team: Str, id: Str) -
 
     state.seats.remove((insider.team, id))
     keys.revoke_created_by(edit state, edit tx, insider, id)
-    http.empty(204)
+    (:removal, http.empty(204))
   })
 }
