@@ -62,9 +62,19 @@ pub inline fn write(
   database.write(request, caller, (state, tx) => {
     (need, response) = change(edit state, edit tx, writer(state, tx, team))
     if need is :urgent { tx.allow_when_full() }
-    free.admit(need)
+    free.admit(if need is :urgent { :history } else { need })
     response
-  })
+  }) catch refusal {
+    // `write` also stores the reply, for a retry. If there's no room for that, or the caller has
+    // too many, an urgent change goes ahead without it.
+    if refusal.status is not 429 | 507 { fail refusal }
+    database.change(caller, (state, tx) => {
+      (need, response) = change(edit state, edit tx, writer(state, tx, team))
+      if need is not :urgent { fail refusal }
+      tx.allow_when_full()
+      response
+    })
+  }
 }
 
 fn insider(state: State, caller_id: Str, team: Str) -> Insider {

@@ -14,6 +14,7 @@ const bytes_per_class = 512
 pub table Need | percent: Int? {
   new_data     | 70
   replacement  | 73  // of a row, by one that's no larger
+  history      | 73  // the stored reply to an urgent change
   session      | 75  // It may take one to lift a mask.
   removal      | none
   urgent       | none  // a lift, or a mask that begins at once on an open class

@@ -4,6 +4,7 @@ import sys
 
 sys.dont_write_bytecode = True
 from filling import LATER, Platform, Team, at_once, fill, wait_until
+from service import call
 
 
 def check(team_count, keys_each):
@@ -31,7 +32,12 @@ def check(team_count, keys_each):
         saved = sum(sum(at_once(lambda name: len(team.show(name)["masks"]), classes[1:])) for team in teams)
         assert saved == len(scheduled)
 
-        other.lift(other.mask("open"))
+        # A retry still gets the first reply.
+        request = ("POST", f"{other.path}/classes/open/masks", other.session, 201, {})
+        urgent = call(*request, retry_key="repair")
+        assert call(*request, retry_key="repair") == urgent
+        other.lift(f"/open/masks/{urgent['id']}")
+
         other.lift(other_mask)
         wait_until(lambda: platform.began == ["other"], "the other team's job ran")
 
