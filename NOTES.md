@@ -37,6 +37,7 @@ None.
   and the class reopens when the last one is over. A `from` in the past means at once.
 - If there's no room to store the reply to a lift or an urgent mask, or its sender has used 100,000
   idempotency keys that day, it's done without its key. A retry is then taken as a new request.
+- A team keeps its last 10,000 events, or only its last 100 if memory has no room for more.
 - Setting the server's clock back doesn't undo a mask that has begun.
 - A free worker goes to the team that has the fewest, and teams that are level take turns. One team
   gets at most a quarter of the workers, rounded up, even if the rest are idle. Within a team, the

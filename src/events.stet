@@ -1,17 +1,23 @@
 // Each team's recent events, and the route that tells of them as they happen.
 import json { Json }
+import tasks
 import server/http { Request, SignedIn }
+import server/rules
 import server/updates
 import server/verbs { Verbs }
 import ./access
+import ./room
 import ./state { ClassId, database, Event, EventKind, Job, JobMention, KeyId, State }
 
 const events_kept = 10_000
+const events_kept_when_full = 100
 const batch_size = 500
 
 pub fn add_routes(edit router: http.Router<Text>) {
   router.stream("GET /teams/:team/events", listen)
 }
+
+pub fn add_trimming(edit router: http.Router<Text>) { router.background(trim_when_full) }
 
 // ## Recording
 
@@ -34,6 +40,35 @@ fn record(edit state: State, team: Str, take event: Event) {
 fn latest_number(state: State, team: Str) -> Int {
   for row in state.events.all().under(team).reversed() { return row.key().1 }
   0
+}
+
+// ## Trimming
+
+// Masks and jobs go on adding events to a full server, so the older ones have to give way.
+fn trim_when_full() {
+  while not tasks.is_canceled() {
+    count = database.state().events.size()
+    if not room.measure().has(:history) {
+      for team in teams_to_trim(database.state()) {
+        database.change(rules.no_caller(), (state, _) => trim(edit state, team))
+      }
+    }
+
+    _ = Timer.sleep(100ms)
+    changed = database.watch(state => state.events.size() != count)
+    _ = changed.key.wait_until(1m, () => changed.is_due())
+  }
+}
+
+fn teams_to_trim(state: State) -> List<Text> {
+  state.teams.all().keys().filter(team => state.events.count_under(team) > events_kept_when_full)
+}
+
+fn trim(edit state: State, team: Str) {
+  last_to_go = latest_number(state, team) - events_kept_when_full
+  for key in state.events.all().under(team).through((team, last_to_go)).keys() {
+    state.events.remove(key)
+  }
 }
 
 // ## Listening
@@ -70,7 +105,9 @@ fn listen(
 fn news(state: State, team: Str, after: Int?) -> News {
   latest = latest_number(state, team)
   position = after else latest
-  if not (latest - events_kept <= position <= latest) { return News { last: latest, missed: true } }
+  if not (latest - state.events.count_under(team) <= position <= latest) {
+    return News { last: latest, missed: true }
+  }
 
   events = state.events.all().under(team).after((team, position)).limit(batch_size).values()
   News { items: events.map(event_view), last: position + events.size }

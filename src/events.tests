@@ -1,3 +1,4 @@
+import runtime
 import tasks
 import server/scenarios { Peers, checkpoint, kill, start, wait }
 import ./fake_runner { FakeRunner }
@@ -103,4 +104,26 @@ test "a team's last 10,000 events are kept, and a client that's further behind i
   }
 
   expect count == 10_000
+}
+
+test "while memory is full, each team keeps its last 100 events" with scenarios {
+  with_class(team => {
+    quiet = new_team("bo")
+    quiet.add_class("reindex")
+    _ = quiet.mask("reindex")
+    for _ in 0..55 { _ = team.delete(team.mask("reindex")) }
+    wait(2m)
+    expect team.events(after: 0).size == 110
+
+    runtime.simulate_memory_shortage(true)
+    wait(2m)
+    expect team.get("/events?after=9").body == `{"items":[],"last":110,"missed":true}`
+    expect team.events(after: 10).size == 100
+    expect quiet.event_kinds(after: 0) == ["class_masked"]
+
+    runtime.simulate_memory_shortage(false)
+    _ = team.mask("reindex")
+    wait(2m)
+    expect team.events(after: 10).size == 101
+  })
 }

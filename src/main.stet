@@ -40,6 +40,7 @@ fn add_routes(edit router: http.Router<Text>) {
   // make one. Signing up and logging in are the library's.
   claim never uses rules.no_caller except [
     accounts.add_routes,
+    events.add_trimming,
     masks.add_timer,
     workers.add_background_work,
   ]
@@ -57,6 +58,7 @@ fn add_routes(edit router: http.Router<Text>) {
     events.add_routes(edit group)
   })
 
+  events.add_trimming(edit router)
   masks.add_timer(edit router)
   workers.add_background_work(edit router)
   router.health("/healthz", () => true)

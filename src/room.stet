@@ -9,12 +9,15 @@ import ./state { database }
 // For a mask that begins at once, and for the class's entries in the indexes.
 const bytes_per_class = 512
 
+// For the events that a team keeps however full memory is.
+const bytes_per_team = 65_536
+
 // What a change does to memory. It's refused once this percentage of the limit is used or kept
 // back.
 pub table Need | percent: Int? {
   new_data     | 70
   replacement  | 73  // of a row, by one that's no larger
-  history      | 73  // the stored reply to an urgent change
+  history      | 73  // older events, and the stored reply to an urgent change
   session      | 75  // It may take one to lift a mask.
   removal      | none
   urgent       | none  // a lift, or a mask that begins at once on an open class
@@ -26,7 +29,8 @@ pub type Room { percent_taken: Int }
 pub fn measure() -> Room {
   (some(limit), some(in_use)) = (runtime.read(:memory_limit), runtime.read(:memory_long_lived))
     else return Room { percent_taken: 0 }  // There's no limit.
-  kept_back = database.state().classes.size() * bytes_per_class
+  state = database.state()
+  kept_back = state.classes.size() * bytes_per_class + state.teams.size() * bytes_per_team
   Room { percent_taken: (in_use + kept_back) * 100 / limit }
 }
 

@@ -63,7 +63,7 @@ with Platform("1G") as platform:  # A small server has no room to hash passwords
     assert writes["large jobs"](10**7)[1]["error"] == "memory"
 
     # Each round leaves events and stored replies, and together they're far more than the reserve.
-    for _ in range(5):
+    for _ in range(12):
         places = [(team, name) for team in teams for name in OPEN]
         draw.shuffle(places)
         masks = at_once(lambda place: (place[0], place[0].mask(place[1], {"until": in_seconds(3600)})), places)
