@@ -1,4 +1,5 @@
 """What the scripts about a full server share."""
+import http.client
 import itertools
 import pathlib
 import shutil
@@ -69,6 +70,12 @@ class Team:
 
     def lift(self, mask):
         self.call("DELETE", mask, 204)
+
+    def listen(self):
+        """Waits for the team's first event on a connection of its own, which it returns."""
+        connection = http.client.HTTPConnection("127.0.0.1", PORT)
+        connection.request("GET", f"{self.path}/events?after=0", headers={"authorization": f"Bearer {next(self.keys)}"})
+        return connection
 
     def show(self, name):
         return self.call("GET", f"/{name}", 200)

@@ -1,0 +1,26 @@
+#!/usr/bin/env python3
+"""Fills a server with jobs and stored replies, and then opens as many listeners as it takes."""
+import sys
+
+sys.dont_write_bytecode = True
+from filling import CALLERS, Platform, Team, at_once, fill
+
+LISTENERS = 3 * 96  # The library allows three for each MiB.
+CLASSES = [f"class-{number}" for number in range(CALLERS)]
+
+
+def mask_and_lift(name):
+    for _ in range(500):
+        team.lift(team.mask(name))
+
+
+with Platform("96M"):
+    team, quiet = Team("ann", ["backlog", *CLASSES], keys=20), Team("bo", [], keys=4)
+    mask = team.mask("backlog")
+    fill(lambda number: team.send("POST", "/backlog/jobs", {"key": str(number), "input": "x" * 8000}))
+    team.sends_retry_keys = True
+    at_once(mask_and_lift, CLASSES)
+
+    listeners = [quiet.listen() for _ in range(LISTENERS)]
+    at_once(mask_and_lift, CLASSES)
+    team.lift(mask)
