@@ -1,4 +1,5 @@
 // Each team's recent events, and the route that tells of them as they happen.
+import error
 import json { Json }
 import tasks
 import server/http { Request, SignedIn }
@@ -92,14 +93,22 @@ fn listen(
 ) {
   claim before news(seen, told_team, _) { told_team == team and seen.seats.has((team, caller.id)) }
 
+  if not room.can_hold_listener() and not has_news(caller, team, wanted.after) {
+    fail error.new(503, "there's no room for another listener", code: "memory")
+  }
+
   _ = updates.long_poll(request, caller.id, updates.PollOptions {}, edit out, () => {
-    state = database.state()
-    wanted.after != some(latest_number(state, access.reader(state, caller, team).team))
+    has_news(caller, team, wanted.after)
   })
 
   out.send(database.read(request, state => {
     http.json_of(200, news(state, access.reader(state, caller, team).team, wanted.after))
   }))
+}
+
+fn has_news(caller: SignedIn<Text>, team: Str, after: Int?) -> Bool {
+  state = database.state()
+  after != some(latest_number(state, access.reader(state, caller, team).team))
 }
 
 fn news(state: State, team: Str, after: Int?) -> News {

@@ -1,7 +1,8 @@
 // Keeps memory back, so that a full server can still mask and reopen classes and run their jobs.
 //
-// The store refuses even those changes once 77% of the memory limit is in use. So all else stops
-// short of that, and sooner by as much as they may yet add.
+// The store refuses even those changes once 77% of the memory limit is in lasting use, of which
+// listeners may take 7%. So other changes stop short of that, and sooner by as much as the urgent
+// ones may yet add.
 import error
 import runtime
 import ./state { database }
@@ -15,10 +16,10 @@ const bytes_per_team = 65_536
 // What a change does to memory. It's refused once this percentage of the limit is used or kept
 // back.
 pub table Need | percent: Int? {
-  new_data     | 70
-  replacement  | 73  // of a row, by one that's no larger
-  history      | 73  // older events, and the stored reply to an urgent change
-  session      | 75  // It may take one to lift a mask.
+  new_data     | 65
+  replacement  | 67  // of a row, by one that's no larger
+  history      | 67  // older events, and the stored reply to an urgent change
+  session      | 70  // It may take one to lift a mask.
   removal      | none
   urgent       | none  // a lift, or a mask that begins at once on an open class
 }
@@ -43,4 +44,11 @@ pub fn Room.admit(self, need: Need) {
   if not @has(need) {
     fail error.with_client_message(error.new(507, code: "memory"), "there's no room to save it")
   }
+}
+
+// Once 87% of the limit is in use, counting what requests hold, the runtime stops even urgent ones.
+pub fn can_hold_listener() -> Bool {
+  (some(limit), some(in_use)) =
+    (runtime.read(:memory_limit), runtime.read(:memory)) else return true
+  in_use * 100 / limit < 80
 }
