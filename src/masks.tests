@@ -88,3 +88,11 @@ test "a class has at most 100 masks" {
     expect team.post("/classes/backup/masks", `{}`).status() == 409
   })
 }
+
+test "a class with 100 scheduled masks can still be masked at once" {
+  with_class(team => {
+    for _ in 0..100 { _ = team.mask("backup", from: 1h) }
+    expect team.post("/classes/backup/masks", `{}`).status() == 201
+    expect is_masked(team)
+  })
+}
