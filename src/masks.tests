@@ -96,3 +96,43 @@ test "a class with 100 scheduled masks can still be masked at once" {
     expect is_masked(team)
   })
 }
+
+type Start = at_once | in_the_past | soon | much_later
+type Step = set(Start, lasts_briefly: Bool) | lift(Size) | let_time_pass
+type Steps = List<Step> where it.size <= 12
+
+table delay(start: Start) -> Duration? {
+  :at_once     => none
+  :in_the_past => some(-1h)
+  :soon        => some(10s)
+  :much_later  => some(100h)
+}
+
+test "whatever masks a class has, any can be lifted, and it can be masked at once if it's open" (
+  steps: Steps,
+) {
+  set_time_limit(5m)
+  with_class(team => {
+    for _ in 0..each(98, 100) { _ = team.mask("backup", from: 100h) }
+    for step in steps + [:set(:at_once, lasts_briefly: false)] {
+      shown = team.get("/classes/backup")
+      count = shown.int_at("masks.size")
+      match step {
+        :set(from, lasts_briefly) => {
+          length = if lasts_briefly and from is not :much_later { some(20s) } else { none }
+          is_urgent = not is_masked(team) and from is :at_once | :in_the_past
+          status = team.send_mask("backup", delay(from), length).status()
+          expect status == if is_urgent or count < 100 { 201 } else { 409 }
+          if is_urgent { expect is_masked(team) }
+        }
+        :lift(back) => {
+          id = shown.text_at("masks.{count - 1 - back % count}.id")
+          expect team.delete("/classes/backup/masks/{id}").status() == 204
+        }
+        :let_time_pass => wait(15s)
+      }
+    }
+
+    expect team.get("/classes/backup").int_at("masks.size") <= 101
+  })
+}

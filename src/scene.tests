@@ -68,10 +68,13 @@ pub fn TestTeam.waiting(self, class: Str) -> List<Text> {
 
 // Sets a mask, whose times count from now, and returns its path within the team.
 pub fn TestTeam.mask(self, class: Str, from: Duration? = none, until: Duration? = none) -> Text {
+  "/classes/{class}/masks/{@send_mask(class, from, until).text_at("id")}"
+}
+
+pub fn TestTeam.send_mask(self, class: Str, from: Duration?, until: Duration?) -> Reply {
   now = Moment.from_ms(checkpoint().at)
   window = Window { from: from.map(delay => now + delay), until: until.map(delay => now + delay) }
-  id = @post("/classes/{class}/masks", json.encode(window)).text_at("id")
-  "/classes/{class}/masks/{id}"
+  @post("/classes/{class}/masks", json.encode(window))
 }
 
 data Window is json.Json { from: Moment?, until: Moment? }
