@@ -56,11 +56,11 @@ fn set_mask(
       )
     }
 
-    if found.masks.size >= max_masks {
+    is_urgent = closes(found, mask, tx.now)
+    if not is_urgent and found.masks.size >= max_masks {
       fail error.conflict("The class has too many masks.", code: "too_many_masks")
     }
 
-    is_urgent = closes(found, mask, tx.now)
     save_masks(edit state, class_id, found.masks + [mask], tx.now)
     (if is_urgent { :urgent } else { :new_data }, Created(mask_view(mask)).respond())
   })

@@ -82,18 +82,13 @@ test "a window has to end in the future, after it begins" {
   })
 }
 
-test "a class has at most 100 masks" {
+test "a class has at most 100 masks, besides an urgent one" {
   with_class(team => {
     for _ in 0..100 { _ = team.mask("backup", from: 1h) }
-    expect team.post("/classes/backup/masks", `{}`).status() == 409
-  })
-}
-
-test "a class with 100 scheduled masks can still be masked at once" {
-  with_class(team => {
-    for _ in 0..100 { _ = team.mask("backup", from: 1h) }
+    expect team.send_mask("backup", from: 1h, until: none).status() == 409
     expect team.post("/classes/backup/masks", `{}`).status() == 201
     expect is_masked(team)
+    expect team.post("/classes/backup/masks", `{}`).status() == 409
   })
 }
 
