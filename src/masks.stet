@@ -7,6 +7,7 @@ import server/saved_state { Tx }
 import server/verbs { Verbs }
 import ./access
 import ./events
+import ./room { Need }
 import ./state { Class, ClassId, database, Mask, State }
 
 const max_masks = 100
@@ -49,27 +50,40 @@ fn set_mask(
   access.write(request, caller, team, (state, tx, insider) => {
     (class_id, found) = insider.class(state, class)
     mask = Mask { id: tx.new_id(), from: new.from else tx.now, until: new.until }
-    if mask.until is some(until) and (until <= mask.from or until <= tx.now) {
-      fail error.bad_request(
-        "A mask has to end in the future, after it begins.",
-        code: "bad_window",
-      )
-    }
-
-    is_urgent = closes(found, mask, tx.now)
-    if not is_urgent and found.masks.size >= max_masks {
-      fail error.conflict("The class has too many masks.", code: "too_many_masks")
-    }
-
+    need = check_new_mask(found, mask, tx.now)
     save_masks(edit state, class_id, found.masks + [mask], tx.now)
-    (if is_urgent { :urgent } else { :new_data }, Created(mask_view(mask)).respond())
+    (need, Created(mask_view(mask)).respond())
   })
 }
 
-// Whether the mask begins at once, on a class that would otherwise be open. A class can only have
-// one such mask, so there's always room for it.
-fn closes(class: Class, mask: Mask, now: Moment) -> Bool {
-  holds(mask, now) and not class.masks.any(other => holds(other, now))
+// Fails unless the class may have this mask. Returns what room it needs.
+fn check_new_mask(class: Class, mask: Mask, now: Moment) -> Need {
+  proved require not mask.has_begun
+
+  // An open class can be masked at once, whatever masks it has.
+  claim if not class.is_masked(now)
+      and mask.from <= now
+      and not (mask.until is some(end) and end <= now) {
+    succeeds and result is :urgent
+  }
+
+  // No class has two masks in effect that took the room that's kept back.
+  claim if succeeds and result is not :new_data {
+    mask.from <= now and every other in class.masks {
+      (not other.has_begun and now < other.from) or (other.until is some(end) and end <= now)
+    }
+  }
+
+  if mask.until is some(until) and (until <= mask.from or until <= now) {
+    fail error.bad_request("A mask has to end in the future, after it begins.", code: "bad_window")
+  }
+
+  if holds(mask, now) and not class.masks.any(other => holds(other, now)) { return :urgent }
+  if class.masks.size >= max_masks {
+    fail error.conflict("The class has too many masks.", code: "too_many_masks")
+  }
+
+  :new_data
 }
 
 fn holds(mask: Mask, now: Moment) -> Bool {
