@@ -49,7 +49,7 @@ fn latest_number(state: State, team: Str) -> Int {
 fn trim_when_full() {
   while not tasks.is_canceled() {
     count = database.state().events.size()
-    if not room.measure().has(:history) {
+    if room.measure().has_too_many_events() {
       for team in teams_to_trim(database.state()) {
         database.change(rules.no_caller(), (state, _) => trim(edit state, team))
       }

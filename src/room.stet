@@ -12,6 +12,7 @@ const bytes_per_class = 512
 
 // For the events that a team keeps however full memory is.
 const bytes_per_team = 65_536
+const max_bytes_per_event = 640
 
 // What a change does to memory. It's refused once this percentage of the limit is used or kept
 // back.
@@ -25,18 +26,26 @@ pub table Need | percent: Int? {
 }
 
 // How full the server was at one moment. A change can't look for itself.
-pub type Room { percent_taken: Int }
+pub type Room { percent_taken: Int, percent_for_events: Int }
 
 pub fn measure() -> Room {
   (some(limit), some(in_use)) = (runtime.read(:memory_limit), runtime.read(:memory_long_lived))
-    else return Room { percent_taken: 0 }  // There's no limit.
+    else return Room { percent_taken: 0, percent_for_events: 0 }  // There's no limit.
   state = database.state()
   kept_back = state.classes.size() * bytes_per_class + state.teams.size() * bytes_per_team
-  Room { percent_taken: (in_use + kept_back) * 100 / limit }
+  Room {
+    percent_taken: (in_use + kept_back) * 100 / limit,
+    percent_for_events: state.events.size() * max_bytes_per_event * 100 / limit,
+  }
 }
 
 pub fn Room.has(self, need: Need) -> Bool {
   not (need.percent is some(most) and most <= @percent_taken)
+}
+
+// Events never go by themselves, so they mustn't be what keeps new jobs out.
+pub fn Room.has_too_many_events(self) -> Bool {
+  not @has(:history) or (not @has(:new_data) and @percent_for_events >= 10)
 }
 
 // Fails as the store does when it's full.
