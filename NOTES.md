@@ -1,7 +1,10 @@
 # Notes
 
 ## Open questions
-None.
+- **Should accounts that are in no team have a limit?** Here they don't, apart from 600 sign-ups an
+  hour from one address. So strangers could slowly fill memory with accounts and sessions, until new
+  jobs and then logins get 507. Masks and accepted jobs would go on. The alternative is a cap on
+  accounts, or removing those that no team has added.
 
 ## Rules that must always hold
 1. A key has at most one job running and at most one waiting.
@@ -23,7 +26,7 @@ None.
 - A team's members are equals. Any of them can add an account by its name, without its consent, and
   remove any member but the last.
 - To anyone outside a team, its routes answer 404, even to a retry of a write that they made as a
-  member.
+  member. To the operator's token they answer 401, whether or not the team exists.
 - A class has to be added before it's used, so that a mask on a mistyped name is refused.
 - Running a job is a call to the runner, and a job *starts* when it gets its worker. The order is
   that of starts, and not of arrivals at the runner. So a job whose call fails may be passed there,
