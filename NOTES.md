@@ -1,28 +1,35 @@
 # Notes
 
 ## Open questions
-- **Should accounts that are in no team have a limit?** Here they don't, apart from 600 sign-ups an
-  hour from one address. So strangers could slowly fill memory with accounts and sessions, until new
-  jobs and then logins get 507. Masks and accepted jobs would go on. The alternative is a cap on
-  accounts, or removing those that no team has added.
+- **Is a mask urgent on a class that only a window covers?** Here it is, so it gets past a full
+  server and the limit of 100 masks. The ticket says that masks work as before, but also that every
+  rule for a masked class applies, by which it would get 507 or 409. Accepting it harms nobody.
 
 ## Rules that must always hold
 1. A key has at most one job running and at most one waiting.
-2. No job starts while its class is masked. A job that started before the mask runs to its end.
+2. No job starts while a mask or a window covers its class. A job that started before that runs to
+   its end.
 3. When jobs merge, the newest input is kept, and the merged count goes up by exactly the number
    replaced.
 4. A class's waiting jobs start in the order in which their keys were first submitted.
 5. A job that was accepted is never lost: it runs, or a newer one with its key does.
-6. Only a team's own members and scripts can see or change its jobs and masks, and only its members
-   decide who those are, once the operator has named the first. The operator's token can't see or
-   change them.
+6. Only a team's own members and scripts can see or change its jobs, masks and windows, and only its
+   members decide who those are, once the operator has named the first. The operator's token can't
+   see or change them.
 7. One team's backlog doesn't keep the other teams from the workers.
 8. Only the operator brings a team into being.
 9. Nothing that any team has stored keeps a mask from being lifted, or an open class from being
-   masked at once. However full memory is, scheduled masks begin and end, and jobs run.
+   masked at once. However full memory is, scheduled masks begin and end, and jobs run. Windows
+   begin, drain, end and recur, and can be moved, ended and deleted.
+10. From when a window is said to be drained until that occurrence ends, no job of its classes is at
+    work, or reaches the runner.
+11. A window covers all of its classes or none, and moving its end never opens one for an instant.
+12. Each occurrence of a window gives `window_began`, `window_drained` and `window_ended`, once each
+    and in that order. There's no `window_drained` if it ends first.
 
 ## Other rules
-- Anyone may sign up, and an account may be in any number of teams. The operator has no seat in any.
+- Anyone may sign up, and an account may be in any number of teams. Accounts that are in no team
+  have no limit. The operator has no seat in any team.
 - A team's members are equals. Any of them can add an account by its name, without its consent, and
   remove any member but the last.
 - To anyone outside a team, its routes answer 404, even to a retry of a write that they made as a
@@ -38,17 +45,24 @@
   second job, and isn't counted as merged.
 - A mask covers one class, from its `from` up to but not including its `until`. Masks may overlap,
   and the class reopens when the last one is over. A `from` in the past means at once.
-- If there's no room to store the reply to a lift or an urgent mask, or its sender has used 100,000
-  idempotency keys that day, it's done without its key. A retry is then taken as a new request.
+- A window's occurrence covers its classes in the same way. A class doesn't reopen between masks
+  and windows that meet. A repeat counts from the `from` that was given, even if that's in the past.
+- A window's event follows those of its classes, so that it's among the last 100.
+- Of the occurrences that passed wholly while the server was down, the first gives `window_began`
+  and `window_ended`, and the rest give nothing. An occurrence that's over gives no `window_drained`.
+- While a window is `scheduled`, a `PATCH` gets 409 whatever time it names.
+- If there's no room to store the reply to a lift, an urgent mask or a change to a window, or its
+  sender has used 100,000 idempotency keys that day, it's done without its key. A retry is then taken
+  as a new request.
 - A team keeps its last 10,000 events, or only its last 100 if memory has no room for more.
-- Setting the server's clock back doesn't undo a mask that has begun.
+- Setting the server's clock back doesn't undo a mask or an occurrence that has begun.
 - A free worker goes to the team that has the fewest, and teams that are level take turns. One team
   gets at most a quarter of the workers, rounded up, even if the rest are idle. Within a team, the
   class that has waited longest for a turn goes first. A restart begins the teams' round again.
-- A job that had a worker when a mask began, and that no call then under way brings to the runner,
-  is held. It takes 30 seconds to be sure of that, even if the mask is over sooner. The job is still
-  listed as running, with `is_held`. When the class reopens, it goes on ahead of the line, with a
-  second `job_started`.
+- A job that had a worker when a mask or a window began, and that no call then under way brings to
+  the runner, is held. It takes 30 seconds to be sure of that, even if the class reopens sooner. The
+  job is still listed as running, with `is_held`. When the class reopens, it goes on ahead of the
+  line, with a second `job_started`.
 - A job is never given up. Until the runner reports its end, it keeps its key and, unless it's held,
   its worker. A call that brings no report is made again within a minute. To clear a job that's
   stuck, the operator has the runner report it as failed. A job that failed isn't run again.
