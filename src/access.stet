@@ -8,7 +8,7 @@ import server/http { Request, Response, SignedIn }
 import server/members
 import server/saved_state { Tx }
 import ./room { Need }
-import ./state { Class, ClassId, database, operator_id, State }
+import ./state { Class, ClassId, database, operator_id, State, Window, WindowId }
 
 const min_token_chars = 16
 
@@ -90,4 +90,11 @@ pub fn Insider.class(self, state: State, name: Str) -> (ClassId, Class) {
   id: ClassId = (@team, name)
   class = error.found(state.classes.get(id))
   (id, class)
+}
+
+// Returns one of the team's windows with its id, or fails with 404.
+pub fn Insider.window(self, state: State, id: Str) -> (WindowId, Window) {
+  window_id: WindowId = (@team, id)
+  window = error.found(state.windows.get(window_id))
+  (window_id, window)
 }

@@ -14,9 +14,11 @@ fn every_write(team: TestTeam, sender: TestClient) -> List<Call> {
     ("POST", "/classes", `{"name":"backup"}`),
     ("POST", "/classes/reindex/masks", `{}`),
     ("POST", "/classes/reindex/jobs", `{"key":"orders"}`),
+    ("POST", "/windows", `{"classes":["reindex"],"reason":"New disks"}`),
     ("POST", "/members", `{"name":"joiner"}`),
     ("POST", "/keys", `{"label":"spare"}`),
     ("DELETE", team.mask("reindex"), ""),
+    ("DELETE", team.window(["reindex"]), ""),
     ("DELETE", "/members/{team.add_member("leaver")}", ""),
     ("DELETE", "/keys/{team.new_script("nightly").1}", ""),
   ]
@@ -52,9 +54,13 @@ test "the operator's token opens no other route, and can't tell that a team exis
   with_server(() => {
     team = new_team("ann")
     var calls = every_write(team, operator())
+    window = team.window(["reindex"])
     for (method, pattern) in served_routes() {
       if method == "GET" and pattern.starts_with("/teams") {
-        path = pattern.replace("/teams/:team", team.path).replace(":class", "reindex")
+        path = pattern
+          .replace("/teams/:team", team.path)
+          .replace(":class", "reindex")
+          .replace("/windows/:id", window)
         expect team.client.get(path).status() == 200
         calls.push(operator().new_request(method, path, ""))
       }

@@ -8,7 +8,7 @@ import ./access
 import ./line
 import ./masks { MaskView, mask_view }
 import ./paging { Page, PageWanted, page_of }
-import ./state { Class, database, Job, KeyId }
+import ./state { Class, ClassId, database, Job, KeyId, State }
 
 const max_classes = 1000
 const max_waiting_jobs = 50_000
@@ -35,6 +35,7 @@ data ClassView is Json {
   name: Text,
   is_masked: Bool,
   masks: List<MaskView>,
+  windows: List<Text>,
   submitted: Int,
   merged: Int,
   waiting: Int,
@@ -43,11 +44,12 @@ data ClassView is Json {
   failed: Int,
 }
 
-fn class_view(name: Str, class: Class, now: Moment) -> ClassView {
+fn class_view(state: State, id: ClassId, class: Class, now: Moment) -> ClassView {
   ClassView {
-    name,
-    is_masked: class.is_masked(now),
+    name: id.1,
+    is_masked: state.is_masked(id, class, now),
     masks: class.masks.map(mask_view),
+    windows: state.windows_on(id, now),
     submitted: class.places + class.merged,
     merged: class.merged,
     waiting: class.waiting(),
@@ -69,7 +71,7 @@ fn add_class(caller: SignedIn<Text>, request: Request, team: Str, new: NewClass)
     }
 
     state.classes.insert((insider.team, new.name), Class {})
-    (:new_data, Created(class_view(new.name, Class {}, tx.now)).respond())
+    (:new_data, Created(class_view(state, (insider.team, new.name), Class {}, tx.now)).respond())
   })
 }
 
@@ -85,7 +87,7 @@ fn list_classes(
   database.read(request, state => {
     classes = state.classes.all().under(access.reader(state, caller, team).team)
     page_of(
-      classes.page(wanted.from, wanted.limit, ((_, name), class) => class_view(name, class, now))
+      classes.page(wanted.from, wanted.limit, (id, class) => class_view(state, id, class, now))
     )
   })
 }
@@ -95,8 +97,8 @@ fn show_class(caller: SignedIn<Text>, request: Request, team: Str, class: Str) -
 
   now = Clock.now()
   database.read(request, state => {
-    (_, found) = access.reader(state, caller, team).class(state, class)
-    class_view(class, found, now)
+    (id, found) = access.reader(state, caller, team).class(state, class)
+    class_view(state, id, found, now)
   })
 }
 

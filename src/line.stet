@@ -52,7 +52,7 @@ pub fn next_to_start(state: State, class_id: ClassId, now: Moment) -> KeyId? {
   }
 
   class = state.classes.get(class_id) else panic("the caller has found the class")
-  if class.is_masked(now) { return none }
+  if state.is_masked(class_id, class, now) { return none }
   held_keys = state.running.all_by(it => it.held).under(class_id).limit(1).keys()
   if held_keys.first() is some(key) { return key }
 

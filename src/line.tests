@@ -1,4 +1,4 @@
-import ./state { Class, Mask }
+import ./state { Class, Mask, Window }
 
 const reindex: ClassId = ("team", "reindex")
 const noon = Moment.from_ms(1_800_000_000_000)
@@ -17,6 +17,20 @@ test "a mask stops starts from its first instant, though no timer has marked it"
   expect next_to_start(state, reindex, noon - 1ms) == some(key("a"))
   expect next_to_start(state, reindex, noon) is none
   expect next_to_start(state, reindex, noon + 59m) is none
+}
+
+test "so does a window, for its own classes and team" {
+  for (team, name, is_covered) in [
+    ("team", "reindex", true),
+    ("team", "b", false),
+    ("t", "reindex", false),
+  ] {
+    var state = state_with([], ["a"])
+    window = Window { classes: ["backup", name], reason: "r", from: noon, until: noon + 1h }
+    state.windows.insert((team, "w"), window)
+    expect next_to_start(state, reindex, noon - 1ms) == some(key("a"))
+    expect (next_to_start(state, reindex, noon) is none) == is_covered
+  }
 }
 
 test "nothing passes a job whose key is still running" {

@@ -16,10 +16,12 @@ import ./events
 import ./keys
 import ./line
 import ./masks
+import ./occurrences
 import ./runner { Runner }
 import ./state { database, Job }
 import ./teams
 import ./turns { Turns }
+import ./windows
 import ./workers { Workers }
 
 // Every job comes from a request to submit it.
@@ -42,6 +44,7 @@ fn add_routes(edit router: http.Router<Text>) {
     accounts.add_routes,
     events.add_trimming,
     masks.add_timer,
+    occurrences.add_timer,
     workers.add_background_work,
   ]
 
@@ -55,11 +58,13 @@ fn add_routes(edit router: http.Router<Text>) {
   router.with(http.Options { caller_kinds: ["_", "team_key"] }, group => {
     classes.add_routes(edit group)
     masks.add_routes(edit group)
+    windows.add_routes(edit group)
     events.add_routes(edit group)
   })
 
   events.add_trimming(edit router)
   masks.add_timer(edit router)
+  occurrences.add_timer(edit router)
   workers.add_background_work(edit router)
   router.health("/healthz", () => true)
 }

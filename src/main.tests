@@ -15,6 +15,7 @@ fn set_up_customer(name: Str) -> Customer {
   _ = team.submit("{name}-reindex", "{name}-a", "{name}'s first input")
   wait(1s)
   _ = team.mask("{name}-reindex")
+  _ = team.window(["{name}-reindex"])
   for key in ["a", "b", "b"] {
     _ = team.submit("{name}-reindex", "{name}-{key}", "{name}'s input")
   }
@@ -47,11 +48,11 @@ test "no sequence of requests breaks a rule" (seed: request_search.Seed) {
   request_search.run(with_server, seed, set_up_customer)
 }
 
-type Secret = waiting_job | input | mask | member | key
+type Secret = waiting_job | input | mask | window | member | key
 
 // This runs in two worlds, which differ in one thing that Ann does. Then Bo and a guest try every
 // route, and the test fails if they're sent anything different.
-test "nobody else can tell what jobs, inputs, masks, members or keys a team has" {
+test "nobody else can tell what jobs, inputs, masks, windows, members or keys a team has" {
   set_time_limit(5m)
   secret = each(Secret.all)
   two_worlds.run(with_server, worlds => {
@@ -76,6 +77,7 @@ test "nobody else can tell what jobs, inputs, masks, members or keys a team has"
       _ = worlds.secretly(owner: ann.client, outsiders: outsiders, () => match secret {
         :waiting_job | :input => ann.submit("reindex", "orders")
         :mask => ann.post("/classes/backup/masks", "\{}")
+        :window => ann.post("/windows", `{"classes":["backup"],"reason":"New disks"}`)
         :member => ann.post("/members", `{"name":"cy"}`)
         :key => ann.post("/keys", `{"label":"nightly"}`)
       })

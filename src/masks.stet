@@ -74,16 +74,22 @@ fn check_new_mask(class: Class, mask: Mask, now: Moment) -> Need {
     }
   }
 
-  if mask.until is some(until) and (until <= mask.from or until <= now) {
-    fail error.bad_request("A mask has to end in the future, after it begins.", code: "bad_window")
-  }
-
+  check_times("mask", mask.from, mask.until, now)
   if holds(mask, now) and not class.masks.any(other => holds(other, now)) { return :urgent }
   if class.masks.size >= max_masks {
     fail error.conflict("The class has too many masks.", code: "too_many_masks")
   }
 
   :new_data
+}
+
+pub fn check_times(noun: Literal, from: Moment, until: Moment?, now: Moment) {
+  if until is some(end) and (end <= from or end <= now) {
+    fail error.bad_request(
+      "A {noun} has to end in the future, after it begins.",
+      code: "bad_window",
+    )
+  }
 }
 
 fn holds(mask: Mask, now: Moment) -> Bool {
@@ -108,12 +114,18 @@ fn lift_mask(caller: SignedIn<Text>, request: Request, team: Str, class: Str, id
 }
 
 fn follow_the_clock(edit state: State, edit tx: Tx, class_id: ClassId) {
-  class = state.classes.get(class_id) else panic("a row that's due is there")
   tx.allow_when_full()
-  save_masks(edit state, class_id, class.masks, tx.now)
+  refresh(edit state, class_id, tx.now)
 }
 
-// Gives a class these masks, as they stand at `now`, and tells the team what that changes.
+// Closes or reopens a class, as its masks and windows stand at `now`.
+pub fn refresh(edit state: State, class_id: ClassId, now: Moment) {
+  class = state.classes.get(class_id) else panic("a class is never removed")
+  save_masks(edit state, class_id, class.masks, now)
+}
+
+// Gives a class these masks, and tells the team if they and its windows close or reopen it. Both
+// go by `now` and not by their timers, so that it stays closed between two that meet.
 fn save_masks(edit state: State, class_id: ClassId, masks: [Mask], now: Moment) {
   // The class has each of the masks that isn't over, with its own window, and no others.
   claim state.classes.row(class_id) is some(saved)
@@ -127,13 +139,14 @@ fn save_masks(edit state: State, class_id: ClassId, masks: [Mask], now: Moment) 
     }
 
   var class = state.classes.get(class_id) else panic("the caller has found the class")
-  was_masked = class.has_begun_mask()
+  was_masked = class.is_closed()
+  class.is_in_window = not state.windows_on(class_id, now).is_empty()
   class.masks = masks.map(mask => Mask { ..mask, has_begun: mask.has_begun or mask.from <= now })
 
   // A whole window may have passed while the server was down, and then both events are due.
-  becomes_masked = not was_masked and class.has_begun_mask()
+  becomes_masked = not was_masked and class.is_closed()
   class.masks.retain(mask => not (mask.until is some(until) and until <= now))
-  reopens = (was_masked or becomes_masked) and not class.has_begun_mask()
+  reopens = (was_masked or becomes_masked) and not class.is_closed()
 
   state.classes.put(class_id, class)
   if becomes_masked {

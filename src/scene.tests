@@ -49,6 +49,15 @@ pub fn TestTeam.add_member(self, name: Str) -> Text {
   @post("/members", json.object().put("name", name).finish()).text_at("id")
 }
 
+// Runs a scene in which Ann's team has the classes backup, reindex and reports.
+pub fn with_three_classes(scene: fn(TestTeam)) {
+  with_workers(32, () => {
+    team = new_team("ann")
+    for name in ["backup", "reindex", "reports"] { team.add_class(name) }
+    scene(team)
+  })
+}
+
 pub fn TestTeam.add_class(self, name: Str) {
   expect @post("/classes", json.object().put("name", name).finish()).status() == 201
 }
@@ -72,12 +81,42 @@ pub fn TestTeam.mask(self, class: Str, from: Duration? = none, until: Duration? 
 }
 
 pub fn TestTeam.send_mask(self, class: Str, from: Duration?, until: Duration?) -> Reply {
-  now = Moment.from_ms(checkpoint().at)
-  window = Window { from: from.map(delay => now + delay), until: until.map(delay => now + delay) }
-  @post("/classes/{class}/masks", json.encode(window))
+  now = server_time()
+  times = Times { from: from.map(delay => now + delay), until: until.map(delay => now + delay) }
+  @post("/classes/{class}/masks", json.encode(times))
 }
 
-data Window is json.Json { from: Moment?, until: Moment? }
+data Times is json.Json { from: Moment?, until: Moment? }
+
+// Plans a window, whose times count from now, and returns its path within the team.
+pub fn TestTeam.window(
+  self,
+  classes: List<Text>,
+  from: Duration? = none,
+  until: Duration? = none,
+) -> Text {
+  now = server_time()
+  plan = Plan {
+    classes,
+    from: from.map(delay => now + delay),
+    until: until.map(delay => now + delay),
+  }
+
+  "/windows/{@post("/windows", json.encode(plan)).text_at("id")}"
+}
+
+data Plan is json.Json {
+  classes: List<Text>,
+  reason: Text = "Repair",
+  from: Moment?,
+  until: Moment?,
+}
+
+pub fn server_time() -> Moment { Moment.from_ms(checkpoint().at) }
+
+pub fn TestTeam.is_masked(self, class: Str) -> Bool {
+  @get("/classes/{class}").json_at("is_masked") == "true"
+}
 
 // Creates an API key. Returns the team as a script with that key sees it, and the key's id.
 pub fn TestTeam.new_script(self, label: Str) -> (TestTeam, Text) {

@@ -27,6 +27,7 @@ pub SeatIndexes is store.Indexes<(Text, Text), Seat> {
 
 pub type ClassId = (Text, Text)      // team and class
 pub type KeyId = (Text, Text, Text)  // team, class and key
+pub type WindowId = (Text, Text)     // team and id
 
 // A mask with no `until` lasts until it's lifted. `has_begun` is saved, so that a clock that's set
 // back can't reopen the class.
@@ -37,6 +38,7 @@ pub data Mask { id: Text, from: Moment, until: Moment?, has_begun: Bool = false 
 // is how many of its jobs have been replaced.
 pub data Class {
   masks: List<Mask> = [],
+  is_in_window: Bool = false,  // as of when its masks or windows last changed
   places: Int = 0,
   started: Int = 0,
   merged: Int = 0,
@@ -50,10 +52,11 @@ pub fn Class.running(self) -> Int { @started - @succeeded - @failed }
 
 // A mask holds from its first instant, even if the timer is late, until the timer removes it.
 pub fn Class.is_masked(self, now: Moment) -> Bool {
-  @masks.any(mask => mask.has_begun or mask.from <= now)
+  @is_in_window or @masks.any(mask => mask.has_begun or mask.from <= now)
 }
 
-pub fn Class.has_begun_mask(self) -> Bool { @masks.any(mask => mask.has_begun) }
+// Whether the team was last told that the class is masked.
+pub fn Class.is_closed(self) -> Bool { @is_in_window or @masks.any(mask => mask.has_begun) }
 
 // `open` has the classes that may want a worker, by team, and then by who has waited longest.
 pub data ClassIndexes { mask_changes: store.Due, open: store.Index<(Text, Text)> }
@@ -62,12 +65,34 @@ pub ClassIndexes is store.Indexes<ClassId, Class> {
   fn add_keys(edit self, id: ClassId, class: Class) {
     @mask_changes.add(class.next_mask_change())
     has_jobs = class.waiting() > 0 or class.running() > 0
-    if has_jobs and not class.has_begun_mask() { @open.add((id.0, class.last_turn)) }
+    if has_jobs and not class.is_closed() { @open.add((id.0, class.last_turn)) }
   }
 }
 
 fn Class.next_mask_change(self) -> Moment? {
   @masks.filter_map(mask => if mask.has_begun { mask.until } else { some(mask.from) }).min()
+}
+
+// `from` and `until` are those of the present or next occurrence. This one row is what covers the
+// classes, so it covers all of them or none.
+pub data Window {
+  classes: List<Text>,
+  reason: Text,
+  from: Moment,
+  until: Moment?,
+  has_begun: Bool = false,
+}
+
+// Like a mask, it holds from its first instant until the timer ends it.
+pub fn Window.holds(self, now: Moment) -> Bool { @has_begun or @from <= now }
+
+pub data WindowIndexes { changes: store.Due, class: store.Index<ClassId> }
+
+pub WindowIndexes is store.Indexes<WindowId, Window> {
+  fn add_keys(edit self, id: WindowId, window: Window) {
+    @changes.add(if window.has_begun { window.until } else { some(window.from) })
+    for name in window.classes { @class.add((id.0, name)) }
+  }
 }
 
 // `input` is JSON, and `merged` is how many earlier jobs this one stands for. What was submitted is
@@ -140,6 +165,7 @@ pub type State {
   // By team and holder.
   pub seats: store.Table<(Text, Text), Seat, store.InMemory, SeatIndexes> = store.Table(),
   pub classes: store.Table<ClassId, Class, store.InMemory, ClassIndexes> = store.Table(),
+  pub windows: store.Table<WindowId, Window, store.InMemory, WindowIndexes> = store.Table(),
 
   // A key has at most one row in each of these, so it can't have two jobs waiting or two running.
   pub waiting: store.Table<KeyId, Job, store.InMemory, WaitingIndexes> = store.Table(),
@@ -151,6 +177,21 @@ pub type State {
 
 pub State is store.Tables
 
+// Returns the ids of the windows that hold on a class, oldest first.
+pub fn State.windows_on(self, class_id: ClassId, now: Moment) -> List<Text> {
+  var ids = List<Text>()
+  for row in @windows.all_with_key(it => it.class, class_id) {
+    if row.read(window => window.holds(now)) { ids.push(row.key().1) }
+  }
+
+  ids
+}
+
+// Whether a mask or a window covers the class.
+pub fn State.is_masked(self, class_id: ClassId, class: Class, now: Moment) -> Bool {
+  class.is_masked(now) or not @windows_on(class_id, now).is_empty()
+}
+
 pub const database = saved_state.Database<State>.new()
 
 pub State is saved_state.Stored {
@@ -159,7 +200,7 @@ pub State is saved_state.Stored {
 
   fn rules(before: State, after: State, edit tx: Tx) {
     // A new table won't compile until it's listed here.
-    State { teams, seats, classes, waiting, running, events } = after
+    State { teams, seats, classes, windows, waiting, running, events } = after
 
     teams_are_fixed = teams.all_old_rows(before.teams, _ => false)
     kept_teams_are_fixed = tx.keeps_rule("a team stays as it was founded", teams_are_fixed)
@@ -198,6 +239,14 @@ pub State is saved_state.Stored {
     kept_changed_by_insiders =
       tx.keeps_rule("no outsider changes a team's classes", changed_by_insiders)
     proved require kept_changed_by_insiders
+
+    planned_by_insiders = windows.all_changes(before.windows, ((team, _), old_window, _) => {
+      (tx.user_id == "" and old_window is not none) or before.seats.has((team, tx.user_id))
+    })
+
+    kept_planned_by_insiders =
+      tx.keeps_rule("no outsider changes a team's windows", planned_by_insiders)
+    proved require kept_planned_by_insiders
 
     told_by_insiders = events.all_changes(before.events, ((team, _), _, _) => {
       tx.user_id == "" or before.seats.has((team, tx.user_id))
@@ -356,6 +405,17 @@ pub State is saved_state.Stored {
     kept_starts_unmasked = tx.keeps_rule("no job starts while its class is masked", starts_unmasked)
     proved require kept_starts_unmasked
 
+    starts_outside_windows = running.all_changes(before.running, (key, old_run, new_run) => {
+      if not gets_worker(old_run, new_run) { return true }
+      for row in windows.all_with_key(it => it.class, (key.0, key.1)) {
+        if row.read(window => window.has_begun or window.from <= tx.now) { return false }
+      }
+
+      true
+    })
+
+    tx.guard_rule("no job starts while a window covers its class", starts_outside_windows)
+
     runs_undisturbed = running.all_changes(before.running, (_, _, _) => tx.user_id == "")
     kept_runs_undisturbed =
       tx.keeps_rule("no request, such as for a mask, touches a running job", runs_undisturbed)
@@ -368,7 +428,7 @@ pub State is saved_state.Stored {
       // A request that adds a mask or a job isn't a lift.
       is_lift = before.seats.has((team, tx.user_id))
         and class.masks.size < was.masks.size
-        and class == Class { ..was, masks: class.masks }
+        and class == Class { ..was, masks: class.masks, is_in_window: class.is_in_window }
       is_lift
         or was.masks.all(
           mask => mask.has_ended(tx.now) or class.masks.any(kept => kept.continues(mask))

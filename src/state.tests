@@ -236,3 +236,33 @@ test "a mask that has begun holds, though the clock is set back" {
     _ = state.classes.update(reindex, class => { class.masks[0].has_begun = false })
   }).contains("a mask lasts")
 }
+
+// ## Windows
+
+const repair: WindowId = ("team", "repair")
+
+fn window(from: Duration, until: Duration, has_begun: Bool = false) -> Window {
+  Window { classes: ["reindex"], reason: "r", from: noon + from, until: noon + until, has_begun }
+}
+
+// Returns the rule that's broken by an edit of `busy_state`, where the team has this window.
+fn broken_under(planned: Window, user_id: Str, make_edit: fn(edit State)) -> Text {
+  var before = busy_state()
+  before.windows.insert(repair, planned)
+  _ = before.classes.update(reindex, class => { class.is_in_window = planned.has_begun })
+  rule_broken_from(before, user_id, make_edit)
+}
+
+test "only a team plans or changes its windows" {
+  expect broken_rule("ann", state => state.windows.insert(repair, window(1h, 2h))) == ""
+  expect broken_rule(each("bo", ""), state => state.windows.insert(repair, window(1h, 2h)))
+    .contains("a team's windows")
+  expect broken_under(window(1h, 2h), "bo", state => state.windows.remove(repair))
+    .contains("a team's windows")
+}
+
+test "a job can't start from a window's first instant, or once it has begun" {
+  expect broken_under(window(1ms, 1h), "", state => force_start(edit state, "first")) == ""
+  planned = each(window(0s, 1h), window(1h, 2h, has_begun: true))
+  expect broken_under(planned, "", state => force_start(edit state, "first")).contains("a window")
+}

@@ -159,7 +159,7 @@ spec fn workers_of(state: State, team: Str) -> Int {
 spec fn is_open(state: State, id: ClassId) -> Bool {
   state.classes.row(id) is some(class)
     and (class.waiting() > 0 or class.running() > 0)
-    and not class.has_begun_mask()
+    and not class.is_closed()
 }
 
 // Whether a round of the teams that begins just after `last` reaches `team` no later than `other`.

@@ -112,7 +112,7 @@ fn look_up(key: KeyId) -> (Job, Bool) {
 
   state = database.state()
   class = state.classes.get((key.0, key.1)) else panic("a class is never removed")
-  (running_job(state, key), class.is_masked(Clock.now()))
+  (running_job(state, key), state.is_masked((key.0, key.1), class, Clock.now()))
 }
 
 fn save_outcome(edit state: State, edit tx: Tx, assignment: Assignment, answer: Outcome?) {

@@ -1,0 +1,112 @@
+// The routes for a team's windows, each of which masks several classes for a repair.
+import error
+import json { Json }
+import server/http { Created, Request, Response, SignedIn }
+import server/verbs { Verbs }
+import ./access { Insider }
+import ./masks
+import ./occurrences
+import ./paging { Page, PageWanted, page_of }
+import ./state { database, State, Window, WindowId }
+
+const max_windows = 100
+
+pub fn add_routes(edit router: http.Router<Text>) {
+  router.write("POST /teams/:team/windows", add_window)
+  router.read("GET /teams/:team/windows", list_windows)
+  router.read("GET /teams/:team/windows/:id", show_window)
+  router.write("DELETE /teams/:team/windows/:id", delete_window)
+}
+
+// ## Showing
+
+data WindowView { id: Text, classes: List<Text>, reason: Text, from: Moment, until: Moment? }
+WindowView is Json { writes_null = true }
+
+fn window_view(id: WindowId, window: Window) -> WindowView {
+  WindowView {
+    id: id.1,
+    classes: window.classes,
+    reason: window.reason,
+    from: window.from,
+    until: window.until,
+  }
+}
+
+fn list_windows(
+  caller: SignedIn<Text>,
+  request: Request,
+  team: Str,
+  wanted: PageWanted,
+) -> Page<WindowView> {
+  claim if succeeds { access.reader(_, caller, team) returned _ }
+
+  database.read(request, state => {
+    windows = state.windows.all().under(access.reader(state, caller, team).team)
+    page_of(windows.page(wanted.from, wanted.limit, (id, window) => window_view(id, window)))
+  })
+}
+
+fn show_window(caller: SignedIn<Text>, request: Request, team: Str, id: Str) -> WindowView {
+  claim if succeeds { access.reader(_, caller, team) returned _ }
+
+  database.read(request, state => {
+    (window_id, window) = access.reader(state, caller, team).window(state, id)
+    window_view(window_id, window)
+  })
+}
+
+// ## Planning
+
+type ClassNames = List<Text>
+  where 1 <= it.size <= 100 and Set.of(it).size == it.size, "must be 1 to 100 different names"
+
+type Reason = Text
+  where not it.is_blank() and it.char_count() <= 200, "must be up to 200 characters, and not blank"
+
+data NewWindow is Json {
+  classes: ClassNames,
+  reason: Reason,
+  from: Moment? = none,
+  until: Moment? = none,
+}
+
+fn add_window(caller: SignedIn<Text>, request: Request, team: Str, new: NewWindow) -> Response {
+  access.write(request, caller, team, (state, tx, insider) => {
+    if not new.classes.all(name => state.classes.has((insider.team, name))) {
+      fail error.bad_request("The team has no such class.", code: "no_such_class")
+    }
+
+    planned = plan(new, tx.now)
+    if state.windows.count_under(insider.team) >= max_windows {
+      fail error.conflict("The team has too many windows.", code: "too_many_windows")
+    }
+
+    id = tx.new_id()
+    state.windows.insert((insider.team, id), planned)
+    (window_id, window) = up_to_date(edit state, insider, id, tx.now)
+    (:new_data, Created(window_view(window_id, window)).respond())
+  })
+}
+
+fn plan(new: NewWindow, now: Moment) -> Window {
+  from = new.from else now
+  masks.check_times("window", from, new.until, now)
+  Window { classes: new.classes, reason: new.reason, from, until: new.until }
+}
+
+// Returns one of the team's windows as it stands at `now`, or fails with 404.
+fn up_to_date(edit state: State, insider: Insider, id: Str, now: Moment) -> (WindowId, Window) {
+  occurrences.catch_up(edit state, (insider.team, id), now)
+  insider.window(state, id)
+}
+
+// ## Changing
+
+fn delete_window(caller: SignedIn<Text>, request: Request, team: Str, id: Str) -> Response {
+  access.write(request, caller, team, (state, tx, insider) => {
+    (window_id, window) = up_to_date(edit state, insider, id, tx.now)
+    occurrences.remove(edit state, window_id, window, tx.now)
+    (:urgent, http.empty(204))
+  })
+}

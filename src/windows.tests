@@ -1,0 +1,177 @@
+import server/scenarios { Peers, Reply, kill, move_clock, start, wait }
+import ./fake_runner { FakeRunner, summary }
+import ./scene { TestTeam, server_time, with_three_classes }
+
+with scenarios, Peers = FakeRunner {}
+
+// Returns the paths of the windows that are in effect on a class.
+fn windows_of(team: TestTeam, class: Str) -> List<Text> {
+  ids = json.decode<List<Text>>(team.get("/classes/{class}").json_at("windows"))
+  ids.map(id => "/windows/{id}")
+}
+
+fn events_of(team: TestTeam, class: Str) -> List<Text> {
+  events = team.events(after: 0).filter(event => event.class == class and event.job is none)
+  events.map(event => event.kind)
+}
+
+fn refusal(reply: Reply) -> (Int, Text) { (reply.status(), reply.text_at("error")) }
+
+test "a window masks its classes until it's deleted, and no others" {
+  with_three_classes(team => {
+    made = team.post("/windows", `{"classes": ["reindex", "backup"], "reason": "New disks"}`)
+    expect made.status() == 201 and made.json_at("until") == "null"
+    expect made.json_at("classes") == `["reindex","backup"]`
+      and made.text_at("reason") == "New disks"
+    window = "/windows/{made.text_at("id")}"
+    expect team.get(window).body == made.body
+    for class in ["backup", "reindex"] {
+      expect team.is_masked(class) and windows_of(team, class) == [window]
+      expect team.get("/classes/{class}").json_at("masks") == "[]"
+    }
+
+    _ = team.submit("reports", "march")
+    for i, key in ["a", "b", "a"] { _ = team.submit("reindex", key, "{i}") }
+    wait(1m)
+    expect summary(Peers.jobs) == ["march="] and team.waiting("reindex") == ["a=2+1", "b=1+0"]
+
+    expect team.delete(window).status() == 204
+    wait(1s)
+    expect summary(Peers.jobs) == ["march=", "a=2", "b=1"]
+    expect team.get(window).status() == 404 and team.delete(window).status() == 404
+    for class in ["backup", "reindex"] {
+      expect events_of(team, class) == ["class_masked", "class_reopened"]
+    }
+  })
+}
+
+test "a class reopens when the last of its masks and windows is over" {
+  with_three_classes(team => {
+    mask = team.mask("backup")
+    (a, b) = (team.window(["backup", "reindex"]), team.window(["reindex"]))
+    expect windows_of(team, "reindex") == [a, b]
+    expect team.delete(a.replace("/windows", "/classes/backup/masks")).status() == 404
+
+    expect team.delete(a).status() == 204
+    expect team.is_masked("backup") and team.is_masked("reindex")
+    _ = team.delete(mask)
+    expect not team.is_masked("backup") and team.is_masked("reindex")
+    _ = team.delete(b)
+    for class in ["backup", "reindex"] {
+      expect not team.is_masked(class)
+      expect events_of(team, class) == ["class_masked", "class_reopened"]
+    }
+  })
+}
+
+test "a class doesn't reopen between masks and windows that meet" {
+  with_three_classes(team => {
+    now = server_time()
+    for i, is_mask in [true, false, false, true] {
+      times = json.object().put("from", "{now + 1m * (i + 1)}").put("until", "{now + 1m * (i + 2)}")
+      _ = if is_mask {
+        team.post("/classes/backup/masks", times.finish())
+      } else {
+        team.post("/windows", times.put("classes", ["backup"]).put("reason", "Repair").finish())
+      }
+    }
+
+    wait(61s)
+    _ = team.submit("backup", "db")
+    wait(238s)
+    expect Peers.jobs.is_empty()
+    wait(2s)
+    expect Peers.jobs.size == 1 and events_of(team, "backup") == ["class_masked", "class_reopened"]
+  })
+}
+
+test "a scheduled window holds for its time, across a crash, and is then gone" {
+  with_three_classes(team => {
+    window = team.window(["backup"], from: 60s, until: 120s)
+    kill()
+    start([])
+    wait(55s)
+    expect not team.is_masked("backup") and windows_of(team, "backup").is_empty()
+    wait(6s)
+    expect team.is_masked("backup") and windows_of(team, "backup") == [window]
+    wait(60s)
+    expect not team.is_masked("backup") and team.get(window).status() == 404
+  })
+}
+
+test "setting the clock back doesn't undo a window that has begun" {
+  with_three_classes(team => {
+    window = team.window(["backup"], until: 1h)
+    move_clock(-2h)
+    _ = team.submit("backup", "db")
+    wait(5s)
+    expect windows_of(team, "backup") == [window] and Peers.jobs.is_empty()
+  })
+}
+
+test "a window that's refused changes nothing" {
+  with_three_classes(team => {
+    for (body, code) in [
+      (`{"classes":["backup","nope"],"reason":"r"}`, "no_such_class"),
+      (`{"classes":["backup","Not a name!"],"reason":"r"}`, "no_such_class"),
+      (`{"classes":["backup"],"reason":"r","until":"2027-03-01T08:00:00Z"}`, "bad_window"),
+      (
+        `{"classes":["backup"],"reason":"r","from":"2030-01-01T00:00:00Z","until":"2030-01-01T00:00:00Z"}`,
+        "bad_window",
+      ),
+    ] {
+      expect refusal(team.post("/windows", body)) == (400, code)
+    }
+
+    for body in [
+      `{"reason":"r"}`,
+      `{"classes":[],"reason":"r"}`,
+      `{"classes":["backup","reindex","backup"],"reason":"r"}`,
+      `{"classes":["backup"]}`,
+      `{"classes":["backup"],"reason":" "}`,
+    ] {
+      expect team.post("/windows", body).status() == 400
+    }
+
+    expect not team.is_masked("backup") and team.get("/windows").int_at("items.size") == 0
+    expect team.get("/events").int_at("last") == 0
+  })
+}
+
+test "a window has at most 100 classes, and 200 characters of reason" {
+  with_three_classes(team => {
+    names = List.filled_by(101, i => "class-{i}")
+    for name in names { team.add_class(name) }
+    for (classes, chars, status) in [(101, 200, 400), (100, 201, 400), (100, 200, 201)] {
+      body = json.object().put("classes", copy names[..classes]).put("reason", "é".repeat(chars))
+      expect team.post("/windows", body.finish()).status() == status
+    }
+  })
+}
+
+test "a team has at most 100 windows, which are listed oldest first, and aren't counted as masks" {
+  with_three_classes(team => {
+    made = List.filled_by(100, i => team.window(["backup"], from: 50m - 1m * i))
+    body = `{"classes":["reindex"],"reason":"r"}`
+    expect refusal(team.post("/windows", body)) == (409, "too_many_windows")
+    expect not team.is_masked("reindex")
+    expect team.send_mask("backup", from: 1h, until: none).status() == 201
+
+    first = team.get("/windows")
+    pages = [first, team.get("/windows?from={first.text_at("next")}")]
+    expect List.filled_by(100, i => "/windows/{pages[i / 50].text_at("items.{i % 50}.id")}") == made
+
+    _ = team.delete(made[0])
+    expect team.post("/windows", body).status() == 201
+  })
+}
+
+test "a retry makes no second window" {
+  with_three_classes(team => {
+    (script, _) = team.new_script("repairs")
+    careful = TestTeam { ..script, client: script.client.with_header("idempotency-key", "k") }
+    body = `{"classes":["backup"],"reason":"r"}`
+    expect careful.post("/windows", body).body == careful.post("/windows", body).body
+    expect team.get("/windows").int_at("items.size") == 1
+  })
+}
