@@ -8,7 +8,10 @@ import server/updates
 import server/verbs { Verbs }
 import ./access
 import ./room
-import ./state { ClassId, database, Event, EventKind, Job, JobMention, KeyId, State }
+import ./state {
+  ClassId, database, Event, EventKind, Job, JobMention, KeyId, State, Window, WindowId,
+  WindowMention,
+}
 
 const events_kept = 10_000
 const events_kept_when_full = 100
@@ -23,12 +26,23 @@ pub fn add_trimming(edit router: http.Router<Text>) { router.background(trim_whe
 // ## Recording
 
 pub fn record_for_class(edit state: State, kind: EventKind, class_id: ClassId, now: Moment) {
-  record(edit state, class_id.0, Event { kind, at: now, class: class_id.1, job: none })
+  record(edit state, class_id.0, Event { kind, at: now, class: class_id.1 })
 }
 
 pub fn record_for_job(edit state: State, kind: EventKind, key: KeyId, job: Job, now: Moment) {
   mention = JobMention { id: job.id, key: key.2, merged: job.merged }
   record(edit state, key.0, Event { kind, at: now, class: key.1, job: mention })
+}
+
+pub fn record_for_window(
+  edit state: State,
+  kind: EventKind,
+  id: WindowId,
+  window: Window,
+  now: Moment,
+) {
+  mention = WindowMention { id: id.1, reason: window.reason }
+  record(edit state, id.0, Event { kind, at: now, window: mention })
 }
 
 fn record(edit state: State, team: Str, take event: Event) {
@@ -78,7 +92,8 @@ fn trim(edit state: State, team: Str) {
 data EventsWanted is http.Query { after: Size? = none }
 
 data JobView is Json { id: Text, key: Text, merged: Int }
-data EventView is Json { kind: Text, at: Moment, class: Text, job: JobView? }
+data WindowView is Json { id: Text, reason: Text }
+data EventView is Json { kind: Text, at: Moment, class: Text?, job: JobView?, window: WindowView? }
 
 // `missed` says that the events which followed `after` are no longer kept.
 data News is Json { items: List<EventView> = [], last: Int, missed: Bool = false }
@@ -124,5 +139,6 @@ fn news(state: State, team: Str, after: Int?) -> News {
 
 fn event_view(event: Event) -> EventView {
   job = event.job.map(it => JobView { id: it.id, key: it.key, merged: it.merged })
-  EventView { kind: event.kind.name, at: event.at, class: event.class, job }
+  window = event.window.map(it => WindowView { id: it.id, reason: it.reason })
+  EventView { kind: event.kind.name, at: event.at, class: event.class, job, window }
 }

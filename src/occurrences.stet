@@ -1,9 +1,10 @@
-// How a window begins and ends, and the timer that has it do so.
+// How a window begins, drains and ends, and the timer that has it do so.
 import server/http
 import server/jobs
 import server/saved_state { Tx }
+import ./events
 import ./masks
-import ./state { database, State, Window, WindowId }
+import ./state { ClassId, database, State, Window, WindowId }
 
 pub fn add_timer(edit router: http.Router<Text>) {
   router.background(() => {
@@ -30,16 +31,53 @@ fn begin_if_due(edit state: State, id: WindowId, now: Moment) {
   window = state.windows.get(id) else return
   if window.has_begun or now < window.from { return }
 
-  state.windows.put(id, Window { ..window, has_begun: true })
-  refresh_classes(edit state, id, window, now)
+  begun = Window { ..window, has_begun: true }
+  state.windows.put(id, begun)
+  refresh_classes(edit state, id, begun, now)
+  events.record_for_window(edit state, :window_began, id, begun, now)
+  tell_if_drained(edit state, id, begun, now)
 }
 
 // Ends any present occurrence, and removes the window.
 pub fn remove(edit state: State, id: WindowId, window: Window, now: Moment) {
   state.windows.remove(id)
   refresh_classes(edit state, id, window, now)
+  if window.has_begun {
+    events.record_for_window(edit state, :window_ended, id, window, now)
+  }
 }
 
 fn refresh_classes(edit state: State, id: WindowId, window: Window, now: Moment) {
   for name in window.classes { masks.refresh(edit state, (id.0, name), now) }
+}
+
+// ## Draining
+
+pub type Stage = scheduled | draining | drained
+
+// This goes by what's saved and not by the clock, since a change that read the clock just before
+// the window's first instant may still be starting a job.
+pub fn stage(window: Window, running: Int) -> Stage {
+  if not window.has_begun { :scheduled } else if running > 0 { :draining } else { :drained }
+}
+
+// Counts the jobs of the window's classes that have a worker.
+pub fn running(state: State, team: Str, window: Window) -> Int {
+  working = state.running.all_with_key(it => it.working, team).keys()
+  working.count(key => window.classes.has(key.1))
+}
+
+// Call this when a job of the class has given up its worker. No job gets one during an occurrence,
+// so only one call can find that it has drained.
+pub fn note_free_worker(edit state: State, class_id: ClassId, now: Moment) {
+  for id in state.windows_on(class_id, now) {
+    window = state.windows.get((class_id.0, id)) else panic("it was just found")
+    tell_if_drained(edit state, (class_id.0, id), window, now)
+  }
+}
+
+fn tell_if_drained(edit state: State, id: WindowId, window: Window, now: Moment) {
+  if stage(window, running(state, id.0, window)) is :drained and not is_over(window, now) {
+    events.record_for_window(edit state, :window_drained, id, window, now)
+  }
 }

@@ -126,7 +126,8 @@ pub fn TestTeam.new_script(self, label: Str) -> (TestTeam, Text) {
 }
 
 pub data HeardJob is json.Json { id: Text, key: Text, merged: Int }
-pub data HeardEvent is json.Json { kind: Text, class: Text, job: HeardJob? }
+pub data HeardWindow is json.Json { id: Text, reason: Text }
+pub data HeardEvent is json.Json { kind: Text, class: Text?, job: HeardJob?, window: HeardWindow? }
 
 // Returns the team's events that follow this number, and waits if there are none yet.
 pub fn TestTeam.events(self, after: Int) -> List<HeardEvent> {
@@ -135,6 +136,19 @@ pub fn TestTeam.events(self, after: Int) -> List<HeardEvent> {
 
 pub fn TestTeam.event_kinds(self, after: Int) -> List<Text> {
   @events(after).map(event => event.kind)
+}
+
+// Returns the kinds of the events about the window that has this path.
+pub fn TestTeam.word_of(self, window: Str) -> List<Text> {
+  told =
+    @events(after: 0).filter(event => event.window is some(it) and window == "/windows/{it.id}")
+  told.map(event => event.kind)
+}
+
+// Returns a window's `state` and `running`.
+pub fn TestTeam.progress(self, window: Str) -> (Text, Int) {
+  shown = @get(window)
+  (shown.text_at("state"), shown.int_at("running"))
 }
 
 // Connections to the runner get no answer, as when its machine is off, until `heal_network`.

@@ -86,11 +86,16 @@ pub data Window {
 // Like a mask, it holds from its first instant until the timer ends it.
 pub fn Window.holds(self, now: Moment) -> Bool { @has_begun or @from <= now }
 
+// When the timer next has to begin or end it.
+pub fn Window.next_change(self) -> Moment? {
+  if @has_begun { @until } else { some(@from) }
+}
+
 pub data WindowIndexes { changes: store.Due, class: store.Index<ClassId> }
 
 pub WindowIndexes is store.Indexes<WindowId, Window> {
   fn add_keys(edit self, id: WindowId, window: Window) {
-    @changes.add(if window.has_begun { window.until } else { some(window.from) })
+    @changes.add(window.next_change())
     for name in window.classes { @class.add((id.0, name)) }
   }
 }
@@ -155,9 +160,20 @@ pub type EventKind =
   | job_held
   | job_succeeded
   | job_failed
+  | window_began
+  | window_drained
+  | window_ended
 
 pub data JobMention { id: Text, key: Text, merged: Int }
-pub data Event { kind: EventKind, at: Moment, class: Text, job: JobMention? }
+pub data WindowMention { id: Text, reason: Text }
+
+pub data Event {
+  kind: EventKind,
+  at: Moment,
+  class: Text? = none,
+  job: JobMention? = none,
+  window: WindowMention? = none,
+}
 
 pub type State {
   pub teams: store.Table<Text, Team> = store.Table(),

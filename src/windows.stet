@@ -5,7 +5,7 @@ import server/http { Created, Request, Response, SignedIn }
 import server/verbs { Verbs }
 import ./access { Insider }
 import ./masks
-import ./occurrences
+import ./occurrences { Stage }
 import ./paging { Page, PageWanted, page_of }
 import ./state { database, State, Window, WindowId }
 
@@ -20,17 +20,43 @@ pub fn add_routes(edit router: http.Router<Text>) {
 
 // ## Showing
 
-data WindowView { id: Text, classes: List<Text>, reason: Text, from: Moment, until: Moment? }
+data WindowView {
+  id: Text,
+  classes: List<Text>,
+  reason: Text,
+  from: Moment,
+  until: Moment?,
+  running: Int,
+  state: Stage,
+}
+
 WindowView is Json { writes_null = true }
 
-fn window_view(id: WindowId, window: Window) -> WindowView {
+fn window_view(state: State, id: WindowId, window: Window) -> WindowView {
+  running = occurrences.running(state, id.0, window)
   WindowView {
     id: id.1,
     classes: window.classes,
     reason: window.reason,
     from: window.from,
     until: window.until,
+    running,
+    state: occurrences.stage(window, running),
   }
+}
+
+// Gives the timer two seconds to catch up with the team's windows, as it has to after a restart.
+fn wait_for_timer(caller: SignedIn<Text>, team: Str) {
+  now = Clock.now()
+  for _ in 0..200 {
+    if not is_timer_late(database.state(), caller, team, now) { return }
+    _ = Timer.sleep(10ms)
+  }
+}
+
+fn is_timer_late(state: State, caller: SignedIn<Text>, team: Str, now: Moment) -> Bool {
+  windows = state.windows.all().under(access.reader(state, caller, team).team)
+  windows.any(row => row.read(window => window.next_change() is some(at) and at <= now))
 }
 
 fn list_windows(
@@ -41,18 +67,20 @@ fn list_windows(
 ) -> Page<WindowView> {
   claim if succeeds { access.reader(_, caller, team) returned _ }
 
+  wait_for_timer(caller, team)
   database.read(request, state => {
     windows = state.windows.all().under(access.reader(state, caller, team).team)
-    page_of(windows.page(wanted.from, wanted.limit, (id, window) => window_view(id, window)))
+    page_of(windows.page(wanted.from, wanted.limit, (id, window) => window_view(state, id, window)))
   })
 }
 
 fn show_window(caller: SignedIn<Text>, request: Request, team: Str, id: Str) -> WindowView {
   claim if succeeds { access.reader(_, caller, team) returned _ }
 
+  wait_for_timer(caller, team)
   database.read(request, state => {
     (window_id, window) = access.reader(state, caller, team).window(state, id)
-    window_view(window_id, window)
+    window_view(state, window_id, window)
   })
 }
 
@@ -85,7 +113,7 @@ fn add_window(caller: SignedIn<Text>, request: Request, team: Str, new: NewWindo
     id = tx.new_id()
     state.windows.insert((insider.team, id), planned)
     (window_id, window) = up_to_date(edit state, insider, id, tx.now)
-    (:new_data, Created(window_view(window_id, window)).respond())
+    (:new_data, Created(window_view(state, window_id, window)).respond())
   })
 }
 

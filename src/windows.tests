@@ -23,6 +23,7 @@ test "a window masks its classes until it's deleted, and no others" {
     expect made.status() == 201 and made.json_at("until") == "null"
     expect made.json_at("classes") == `["reindex","backup"]`
       and made.text_at("reason") == "New disks"
+    expect made.text_at("state") == "drained" and made.int_at("running") == 0
     window = "/windows/{made.text_at("id")}"
     expect team.get(window).body == made.body
     for class in ["backup", "reindex"] {
@@ -39,6 +40,11 @@ test "a window masks its classes until it's deleted, and no others" {
     wait(1s)
     expect summary(Peers.jobs) == ["march=", "a=2", "b=1"]
     expect team.get(window).status() == 404 and team.delete(window).status() == 404
+    expect team.word_of(window) == ["window_began", "window_drained", "window_ended"]
+    for event in team.events(after: 0).filter(event => event.kind.starts_with("window")) {
+      expect event.window?.reason == some("New disks") and event.class is none
+    }
+
     for class in ["backup", "reindex"] {
       expect events_of(team, class) == ["class_masked", "class_reopened"]
     }

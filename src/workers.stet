@@ -11,6 +11,7 @@ import server/rules
 import server/saved_state { Tx }
 import ./events
 import ./line
+import ./occurrences
 import ./runner { Runner }
 import ./state { database, EventKind, Job, KeyId, Outcome, State }
 import ./turns { Turn, Turns, WorkerCount }
@@ -132,6 +133,7 @@ fn save_outcome(edit state: State, edit tx: Tx, assignment: Assignment, answer: 
   }
 
   events.record_for_job(edit state, event_for(answer), key, job, tx.now)
+  occurrences.note_free_worker(edit state, (key.0, key.1), tx.now)
 }
 
 table event_for(answer: Outcome?) -> EventKind {
