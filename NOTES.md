@@ -48,8 +48,8 @@
 - A window's occurrence covers its classes in the same way. A class doesn't reopen between masks
   and windows that meet. A repeat counts from the `from` that was given, even if that's in the past.
 - A window's event follows those of its classes, so that it's among the last 100.
-- Of the occurrences that passed wholly while the server was down, the first gives `window_began`
-  and `window_ended`, and the rest give nothing. An occurrence that's over gives no `window_drained`.
+- If the occurrence that was next passes wholly while the server is down, it gives `window_began`
+  and `window_ended`, but no `window_drained`. Any others that were missed give nothing.
 - While a window is `scheduled`, a `PATCH` gets 409 whatever time it names.
 - If there's no room to store the reply to a lift, an urgent mask or a change to a window, or its
   sender has used 100,000 idempotency keys that day, it's done without its key. A retry is then taken

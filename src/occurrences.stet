@@ -1,10 +1,10 @@
-// How a window begins, drains and ends, and the timer that has it do so.
+// How a window begins, drains, ends and recurs, and the timer that has it do so.
 import server/http
 import server/jobs
 import server/saved_state { Tx }
 import ./events
 import ./masks
-import ./state { ClassId, database, State, Window, WindowId }
+import ./state { ClassId, database, Repeat, State, Window, WindowId }
 
 pub fn add_timer(edit router: http.Router<Text>) {
   router.background(() => {
@@ -21,7 +21,8 @@ fn follow_the_clock(edit state: State, edit tx: Tx, id: WindowId) {
 pub fn catch_up(edit state: State, id: WindowId, now: Moment) {
   begin_if_due(edit state, id, now)
   if state.windows.get(id) is some(window) and window.has_begun and is_over(window, now) {
-    remove(edit state, id, window, now)
+    end(edit state, id, window, now)
+    begin_if_due(edit state, id, now)  // After an outage, a later occurrence may be under way.
   }
 }
 
@@ -38,9 +39,27 @@ fn begin_if_due(edit state: State, id: WindowId, now: Moment) {
   tell_if_drained(edit state, id, begun, now)
 }
 
+// Ends the present occurrence. The window goes with it, unless it repeats.
+pub fn end(edit state: State, id: WindowId, window: Window, now: Moment) {
+  repeat = window.repeat else return remove(edit state, id, window, now)
+  from = next_start(window.from, repeat, now)
+  state.windows.put(id, Window { ..window, from, until: from + repeat.length, has_begun: false })
+  announce_end(edit state, id, window, now)
+}
+
+// Of the occurrences after the one at `from`, returns the start of the first that isn't over.
+fn next_start(from: Moment, repeat: Repeat, now: Moment) -> Moment {
+  missed = max((now - (from + repeat.length)) / repeat.period(), 0)
+  from + repeat.period() * (missed + 1)
+}
+
 // Ends any present occurrence, and removes the window.
 pub fn remove(edit state: State, id: WindowId, window: Window, now: Moment) {
   state.windows.remove(id)
+  announce_end(edit state, id, window, now)
+}
+
+fn announce_end(edit state: State, id: WindowId, window: Window, now: Moment) {
   refresh_classes(edit state, id, window, now)
   if window.has_begun {
     events.record_for_window(edit state, :window_ended, id, window, now)

@@ -1,7 +1,8 @@
 import tasks
-import server/scenarios { Peers, kill, set_peer, start, wait }
+import time
+import server/scenarios { Peers, kill, move_clock, set_peer, start, wait }
 import ./fake_runner { FakeRunner, summary }
-import ./scene { with_three_classes }
+import ./scene { TestTeam, server_time, with_three_classes }
 
 with scenarios, Peers = FakeRunner {}
 
@@ -83,4 +84,88 @@ test "a window that passed while the server was down is never said to be drained
     expect team.event_kinds(after: 0)
       == ["class_masked", "window_began", "class_reopened", "window_ended"]
   })
+}
+
+// ## Repeats
+
+test "a window recurs, and gives its word each time" {
+  with_three_classes(team => {
+    window = team.window(["backup"], from: -30s, until: 20s, repeat_minutes: 1)
+    for _ in 0..3 {
+      expect team.progress(window) == ("drained", 0) and team.is_masked("backup")
+      wait(25s)
+      expect team.progress(window) == ("scheduled", 0) and not team.is_masked("backup")
+      wait(35s)
+    }
+
+    _ = team.delete(window)
+    wait(5m)
+    expect team.word_of(window) == whole_word + whole_word + whole_word + whole_word
+  })
+}
+
+// Takes a time in 2030, such as "01-06T02:00".
+fn in_2030(text: Str) -> Moment { time.parse("2030-{text}:00Z") else panic("it's a time") }
+
+// This leaves a few seconds to go, so that the timers see the time arrive.
+fn skip_to(text: Str) {
+  move_clock(in_2030(text) - 5s - server_time())
+  wait(5s)
+}
+
+fn shows(team: TestTeam, window: Str, state: Str, from: Str, until: Str) -> Bool {
+  shown = team.get(window)
+  shown.text_at("state") == state
+    and shown.text_at("from") == "{in_2030(from)}"
+    and shown.text_at("until") == "{in_2030(until)}"
+}
+
+// The window is over `backup`, each Sunday from 02:00 until 04:00. A script's key doesn't expire.
+fn with_weekly_window(scene: fn(TestTeam, Str)) {
+  with_three_classes(members => {
+    (team, _) = members.new_script("weekly")
+    (from, until) = (in_2030("01-06T02:00") - server_time(), in_2030("01-06T04:00") - server_time())
+    scene(team, team.window(["backup"], from, until, repeat_minutes: 10_080))
+  })
+}
+
+test "a server that starts weeks later, during an occurrence, starts no job until it ends" {
+  with_weekly_window((team, window) => {
+    skip_to("01-21T12:00")
+    expect shows(team, window, "scheduled", "01-27T02:00", "01-27T04:00")
+
+    // The job waits for one of the team's eight workers, or for a mask that ends during the outage.
+    if each(true, false) {
+      for i in 0..8 { _ = team.submit("reports", "{i}") }
+      wait(1s)
+    } else {
+      _ = team.mask("backup", until: 1h)
+    }
+
+    _ = team.submit("backup", "db")
+    kill()
+    skip_to("02-10T03:00")
+    start([])
+    expect shows(team, window, "drained", "02-10T02:00", "02-10T04:00")
+
+    wait(1h + 1m)
+    began = Peers.jobs.first_where(job => job.key == "db")?.began_on else panic("the job has begun")
+    expect in_2030("02-10T04:00") <= began < in_2030("02-10T04:01")
+    expect shows(team, window, "scheduled", "02-17T02:00", "02-17T04:00")
+  })
+}
+
+type Seconds = Int where -200 <= it <= 2000
+type Length = Int where 1 <= it < 120
+
+test "the next occurrence is the one that counting periods would reach" (
+  length: Length,
+  since: Seconds,
+) {
+  (from, repeat) = (in_2030("01-06T02:00"), Repeat { minutes: 2, length: 1s * length })
+  for now in [from + 1s * since, from + repeat.length + 2m * since - each(0s, 1us)] {
+    var counted = from + 2m
+    while counted + repeat.length <= now { counted += 2m }
+    expect next_start(from, repeat, now) == counted
+  }
 }

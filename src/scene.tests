@@ -94,12 +94,14 @@ pub fn TestTeam.window(
   classes: List<Text>,
   from: Duration? = none,
   until: Duration? = none,
+  repeat_minutes: Int? = none,
 ) -> Text {
   now = server_time()
   plan = Plan {
     classes,
     from: from.map(delay => now + delay),
     until: until.map(delay => now + delay),
+    repeat_minutes,
   }
 
   "/windows/{@post("/windows", json.encode(plan)).text_at("id")}"
@@ -110,6 +112,7 @@ data Plan is json.Json {
   reason: Text = "Repair",
   from: Moment?,
   until: Moment?,
+  repeat_minutes: Int?,
 }
 
 pub fn server_time() -> Moment { Moment.from_ms(checkpoint().at) }

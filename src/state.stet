@@ -73,6 +73,13 @@ fn Class.next_mask_change(self) -> Moment? {
   @masks.filter_map(mask => if mask.has_begun { mask.until } else { some(mask.from) }).min()
 }
 
+pub type RepeatMinutes = Int where 1 <= it <= 525_600
+
+// `length` is how long each occurrence is planned to last.
+pub data Repeat { minutes: RepeatMinutes, length: Duration }
+
+pub fn Repeat.period(self) -> Duration { 1m * @minutes }
+
 // `from` and `until` are those of the present or next occurrence. This one row is what covers the
 // classes, so it covers all of them or none.
 pub data Window {
@@ -80,6 +87,7 @@ pub data Window {
   reason: Text,
   from: Moment,
   until: Moment?,
+  repeat: Repeat? = none,
   has_begun: Bool = false,
 }
 

@@ -7,7 +7,7 @@ import ./access { Insider }
 import ./masks
 import ./occurrences { Stage }
 import ./paging { Page, PageWanted, page_of }
-import ./state { database, State, Window, WindowId }
+import ./state { database, Repeat, RepeatMinutes, State, Window, WindowId }
 
 const max_windows = 100
 
@@ -24,6 +24,7 @@ data WindowView {
   id: Text,
   classes: List<Text>,
   reason: Text,
+  repeat_minutes: Int?,
   from: Moment,
   until: Moment?,
   running: Int,
@@ -38,6 +39,7 @@ fn window_view(state: State, id: WindowId, window: Window) -> WindowView {
     id: id.1,
     classes: window.classes,
     reason: window.reason,
+    repeat_minutes: window.repeat?.minutes,
     from: window.from,
     until: window.until,
     running,
@@ -97,6 +99,7 @@ data NewWindow is Json {
   reason: Reason,
   from: Moment? = none,
   until: Moment? = none,
+  repeat_minutes: RepeatMinutes? = none,
 }
 
 fn add_window(caller: SignedIn<Text>, request: Request, team: Str, new: NewWindow) -> Response {
@@ -120,8 +123,18 @@ fn add_window(caller: SignedIn<Text>, request: Request, team: Str, new: NewWindo
 fn plan(new: NewWindow, now: Moment) -> Window {
   from = new.from else now
   masks.check_times("window", from, new.until, now)
-  Window { classes: new.classes, reason: new.reason, from, until: new.until }
+  window = Window { classes: new.classes, reason: new.reason, from, until: new.until }
+  minutes = new.repeat_minutes else return window
+  until = new.until else fail bad_window("A window that repeats needs an end.")
+  repeat = Repeat { minutes, length: until - from }
+  if repeat.length >= repeat.period() {
+    fail bad_window("A window has to be shorter than its period.")
+  }
+
+  Window { ..window, repeat }
 }
+
+fn bad_window(why: error.Sentence) -> error.Error { error.bad_request(why, code: "bad_window") }
 
 // Returns one of the team's windows as it stands at `now`, or fails with 404.
 fn up_to_date(edit state: State, insider: Insider, id: Str, now: Moment) -> (WindowId, Window) {

@@ -21,6 +21,7 @@ test "a window masks its classes until it's deleted, and no others" {
   with_three_classes(team => {
     made = team.post("/windows", `{"classes": ["reindex", "backup"], "reason": "New disks"}`)
     expect made.status() == 201 and made.json_at("until") == "null"
+    expect made.json_at("repeat_minutes") == "null"
     expect made.json_at("classes") == `["reindex","backup"]`
       and made.text_at("reason") == "New disks"
     expect made.text_at("state") == "drained" and made.int_at("running") == 0
@@ -120,6 +121,7 @@ test "a window that's refused changes nothing" {
     for (body, code) in [
       (`{"classes":["backup","nope"],"reason":"r"}`, "no_such_class"),
       (`{"classes":["backup","Not a name!"],"reason":"r"}`, "no_such_class"),
+      (`{"classes":["backup"],"reason":"r","repeat_minutes":60}`, "bad_window"),
       (`{"classes":["backup"],"reason":"r","until":"2027-03-01T08:00:00Z"}`, "bad_window"),
       (
         `{"classes":["backup"],"reason":"r","from":"2030-01-01T00:00:00Z","until":"2030-01-01T00:00:00Z"}`,
@@ -141,6 +143,21 @@ test "a window that's refused changes nothing" {
 
     expect not team.is_masked("backup") and team.get("/windows").int_at("items.size") == 0
     expect team.get("/events").int_at("last") == 0
+  })
+}
+
+test "a repeat is a whole number of minutes, longer than the window and at most a year" {
+  with_three_classes(team => {
+    send = `{"classes":["backup"],"reason":"r","repeat_minutes":N,`
+      + `"from":"2030-01-06T02:00:00Z","until":"2030-01-06T04:00:00Z"}`
+    expect refusal(team.post("/windows", send.replace("N", "120"))) == (400, "bad_window")
+    for minutes in ["0", "-121", "121.5", "525601"] {
+      expect team.post("/windows", send.replace("N", minutes)).status() == 400
+    }
+
+    for minutes in ["121", "525600"] {
+      expect team.post("/windows", send.replace("N", minutes)).json_at("repeat_minutes") == minutes
+    }
   })
 }
 
