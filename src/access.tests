@@ -10,11 +10,14 @@ with scenarios
 fn every_write(team: TestTeam, sender: TestClient) -> List<Call> {
   team.add_class("reindex")
   for name in ["joiner", "leaver"] { _ = sign_up(name) }
+  window = team.window(["reindex"])
   writes: List<(Text, Text, Text)> = [
     ("POST", "/classes", `{"name":"backup"}`),
     ("POST", "/classes/reindex/masks", `{}`),
     ("POST", "/classes/reindex/jobs", `{"key":"orders"}`),
     ("POST", "/windows", `{"classes":["reindex"],"reason":"New disks"}`),
+    ("PATCH", window, `{"until":"2030-01-01T00:00:00Z"}`),
+    ("POST", "{window}/end", ""),
     ("POST", "/members", `{"name":"joiner"}`),
     ("POST", "/keys", `{"label":"spare"}`),
     ("DELETE", team.mask("reindex"), ""),

@@ -3,7 +3,7 @@ import server/access_test { Customer }
 import server/request_search
 import server/scenarios { anonymous, wait }
 import server/two_worlds
-import ./scene { new_team, operator, sign_up, with_server }
+import ./scene { new_team, operator, server_time, sign_up, with_server }
 
 with scenarios
 
@@ -15,7 +15,8 @@ fn set_up_customer(name: Str) -> Customer {
   _ = team.submit("{name}-reindex", "{name}-a", "{name}'s first input")
   wait(1s)
   _ = team.mask("{name}-reindex")
-  _ = team.window(["{name}-reindex"])
+  window = team.window(["{name}-reindex"], until: 1h, repeat_minutes: 120)
+  _ = team.move_end(window, server_time() + 90m)
   for key in ["a", "b", "b"] {
     _ = team.submit("{name}-reindex", "{name}-{key}", "{name}'s input")
   }

@@ -2,7 +2,7 @@ import tasks
 import time
 import server/scenarios { Peers, kill, move_clock, set_peer, start, wait }
 import ./fake_runner { FakeRunner, summary }
-import ./scene { TestTeam, server_time, with_three_classes }
+import ./scene { TestTeam, refusal, server_time, with_three_classes }
 
 with scenarios, Peers = FakeRunner {}
 
@@ -29,7 +29,7 @@ test "a window drains as its jobs end, through a restart" {
 
     second = team.window(["reports"])
     expect team.progress(second) == ("draining", 1)
-    _ = team.delete(second)
+    _ = team.end(second)
     wait(1m)
     expect team.word_of(second) == ["window_began", "window_ended"]
     expect team.word_of(window) == ["window_began", "window_drained"]
@@ -126,6 +126,37 @@ fn with_weekly_window(scene: fn(TestTeam, Str)) {
     (team, _) = members.new_script("weekly")
     (from, until) = (in_2030("01-06T02:00") - server_time(), in_2030("01-06T04:00") - server_time())
     scene(team, team.window(["backup"], from, until, repeat_minutes: 10_080))
+  })
+}
+
+test "moving or ending an occurrence leaves the later ones as planned" {
+  with_weekly_window((team, window) => {
+    expect shows(team, window, "scheduled", "01-06T02:00", "01-06T04:00")
+    expect refusal(team.move_end(window, in_2030("01-06T05:30"))) == (409, "not_in_effect")
+    expect refusal(team.end(window)) == (409, "not_in_effect")
+    _ = team.submit("backup", "before")
+    wait(1m)
+    expect summary(Peers.jobs) == ["before="]
+
+    skip_to("01-06T03:50")
+    _ = team.submit("backup", "during")
+    expect team.move_end(window, in_2030("01-06T05:30")).status() == 200
+    expect shows(team, window, "drained", "01-06T02:00", "01-06T05:30")
+    wait(101m)
+    expect in_2030("01-06T05:30") <= Peers.jobs[1].began_on < in_2030("01-06T05:31")
+    expect shows(team, window, "scheduled", "01-13T02:00", "01-13T04:00")
+
+    skip_to("01-13T02:30")
+    expect team.end(window).status() == 204 and not team.is_masked("backup")
+    expect shows(team, window, "scheduled", "01-20T02:00", "01-20T04:00")
+
+    skip_to("01-20T03:00")
+    expect refusal(team.move_end(window, in_2030("01-27T02:00"))) == (400, "bad_window")
+    wait(59m)
+    expect shows(team, window, "drained", "01-20T02:00", "01-20T04:00")
+    wait(61s)
+    expect not team.is_masked("backup")
+    expect team.word_of(window) == whole_word + whole_word + whole_word
   })
 }
 

@@ -115,6 +115,14 @@ data Plan is json.Json {
   repeat_minutes: Int?,
 }
 
+pub fn TestTeam.move_end(self, window: Str, until: Moment) -> Reply {
+  @client.patch("{@path}{window}", json.object().put("until", "{until}").finish())
+}
+
+pub fn TestTeam.end(self, window: Str) -> Reply { @post("{window}/end", "") }
+
+pub fn refusal(reply: Reply) -> (Int, Text) { (reply.status(), reply.text_at("error")) }
+
 pub fn server_time() -> Moment { Moment.from_ms(checkpoint().at) }
 
 pub fn TestTeam.is_masked(self, class: Str) -> Bool {

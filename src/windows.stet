@@ -15,6 +15,8 @@ pub fn add_routes(edit router: http.Router<Text>) {
   router.write("POST /teams/:team/windows", add_window)
   router.read("GET /teams/:team/windows", list_windows)
   router.read("GET /teams/:team/windows/:id", show_window)
+  router.write("PATCH /teams/:team/windows/:id", move_end)
+  router.write("POST /teams/:team/windows/:id/end", end_occurrence)
   router.write("DELETE /teams/:team/windows/:id", delete_window)
 }
 
@@ -143,6 +145,45 @@ fn up_to_date(edit state: State, insider: Insider, id: Str, now: Moment) -> (Win
 }
 
 // ## Changing
+// None of these adds to a window, so a full server still takes them.
+
+data NewEnd is Json { until: Moment }
+
+fn move_end(caller: SignedIn<Text>, request: Request, team: Str, id: Str, new: NewEnd) -> Response {
+  access.write(request, caller, team, (state, tx, insider) => {
+    (window_id, window) = in_effect(edit state, insider, id, tx.now)
+    moved = with_end(window, new.until, tx.now)
+    state.windows.put(window_id, moved)
+    (:urgent, http.json_of(200, window_view(state, window_id, moved)))
+  })
+}
+
+fn with_end(window: Window, until: Moment, now: Moment) -> Window {
+  if until <= now { fail bad_window("A window has to end in the future.") }
+  if window.repeat is some(repeat) and window.from + repeat.period() <= until {
+    fail bad_window("An occurrence has to end before the next one begins.")
+  }
+
+  Window { ..window, until }
+}
+
+fn end_occurrence(caller: SignedIn<Text>, request: Request, team: Str, id: Str) -> Response {
+  access.write(request, caller, team, (state, tx, insider) => {
+    (window_id, window) = in_effect(edit state, insider, id, tx.now)
+    occurrences.end(edit state, window_id, window, tx.now)
+    (:urgent, http.empty(204))
+  })
+}
+
+// Like `up_to_date`, but fails with 409 while the window is scheduled.
+fn in_effect(edit state: State, insider: Insider, id: Str, now: Moment) -> (WindowId, Window) {
+  (window_id, window) = up_to_date(edit state, insider, id, now)
+  if not window.has_begun {
+    fail error.conflict("The window isn't in effect.", code: "not_in_effect")
+  }
+
+  (window_id, window)
+}
 
 fn delete_window(caller: SignedIn<Text>, request: Request, team: Str, id: Str) -> Response {
   access.write(request, caller, team, (state, tx, insider) => {

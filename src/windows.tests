@@ -1,6 +1,6 @@
-import server/scenarios { Peers, Reply, kill, move_clock, start, wait }
+import server/scenarios { Peers, kill, move_clock, start, wait }
 import ./fake_runner { FakeRunner, summary }
-import ./scene { TestTeam, server_time, with_three_classes }
+import ./scene { TestTeam, new_team, refusal, server_time, with_three_classes }
 
 with scenarios, Peers = FakeRunner {}
 
@@ -14,8 +14,6 @@ fn events_of(team: TestTeam, class: Str) -> List<Text> {
   events = team.events(after: 0).filter(event => event.class == class and event.job is none)
   events.map(event => event.kind)
 }
-
-fn refusal(reply: Reply) -> (Int, Text) { (reply.status(), reply.text_at("error")) }
 
 test "a window masks its classes until it's deleted, and no others" {
   with_three_classes(team => {
@@ -59,7 +57,7 @@ test "a class reopens when the last of its masks and windows is over" {
     expect windows_of(team, "reindex") == [a, b]
     expect team.delete(a.replace("/windows", "/classes/backup/masks")).status() == 404
 
-    expect team.delete(a).status() == 204
+    expect team.end(a).status() == 204 and team.get(a).status() == 404
     expect team.is_masked("backup") and team.is_masked("reindex")
     _ = team.delete(mask)
     expect not team.is_masked("backup") and team.is_masked("reindex")
@@ -196,5 +194,42 @@ test "a retry makes no second window" {
     body = `{"classes":["backup"],"reason":"r"}`
     expect careful.post("/windows", body).body == careful.post("/windows", body).body
     expect team.get("/windows").int_at("items.size") == 1
+  })
+}
+
+test "moving a window's end, earlier or later, keeps its classes masked until then" {
+  with_three_classes(team => {
+    window = team.window(["backup", "reindex"], until: each(none, some(10s), some(1h)))
+    _ = team.submit("backup", "db")
+    expect refusal(team.move_end(window, server_time())) == (400, "bad_window")
+    expect team.client.patch("{team.path}{window}", each(`{}`, `{"until":null}`)).status() == 400
+
+    until = server_time() + 1m
+    moved = team.move_end(window, until)
+    expect moved.status() == 200 and moved.text_at("until") == "{until}"
+    expect moved.body == team.get(window).body
+    wait(59s)
+    expect Peers.jobs.is_empty()
+    wait(2s)
+    expect Peers.jobs.size == 1 and events_of(team, "reindex") == ["class_masked", "class_reopened"]
+    expect team.word_of(window) == ["window_began", "window_drained", "window_ended"]
+    expect team.move_end(window, until + 1h).status() == 404 and team.end(window).status() == 404
+  })
+}
+
+test "another team's key gets 404 on each of a window's routes" {
+  with_three_classes(team => {
+    window = team.window(["backup"])
+    (other, _) = new_team("bo").new_script("theirs")
+    intruder = TestTeam { client: other.client, path: team.path }
+    expect intruder.get("/windows").status() == 404
+    expect intruder.post("/windows", `{"classes":["backup"],"reason":"r"}`).status() == 404
+    for caller in [intruder, other] {
+      expect caller.get(window).status() == 404 and caller.delete(window).status() == 404
+      expect caller.move_end(window, server_time() + 1m).status() == 404
+      expect caller.end(window).status() == 404
+    }
+
+    expect team.get(window).json_at("until") == "null"
   })
 }
