@@ -42,7 +42,7 @@ pub fn record_for_window(
   now: Moment,
 ) {
   mention = WindowMention { id: id.1, reason: window.reason }
-  record(edit state, id.0, Event { kind, at: now, window: mention })
+  record(edit state, id.0, Event { kind, at: now, window: Box.of(mention) })
 }
 
 fn record(edit state: State, team: Str, take event: Event) {

@@ -12,7 +12,10 @@ const bytes_per_class = 512
 
 // For the events that a team keeps however full memory is.
 const bytes_per_team = 65_536
-const max_bytes_per_event = 640
+const max_bytes_per_event = 656
+
+// A window's events have its reason, which can make them twice as large.
+const bytes_per_team_with_windows = 65_536
 
 // What a change does to memory. It's refused once this percentage of the limit is used or kept
 // back.
@@ -32,7 +35,9 @@ pub fn measure() -> Room {
   (some(limit), some(in_use)) = (runtime.read(:memory_limit), runtime.read(:memory_long_lived))
     else return Room { percent_taken: 0, percent_for_events: 0 }  // There's no limit.
   state = database.state()
-  kept_back = state.classes.size() * bytes_per_class + state.teams.size() * bytes_per_team
+  kept_back = state.classes.size() * bytes_per_class
+    + state.teams.size() * bytes_per_team
+    + min(state.windows.size(), state.teams.size()) * bytes_per_team_with_windows
   Room {
     percent_taken: (in_use + kept_back) * 100 / limit,
     percent_for_events: state.events.size() * max_bytes_per_event * 100 / limit,

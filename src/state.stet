@@ -180,7 +180,7 @@ pub data Event {
   at: Moment,
   class: Text? = none,
   job: JobMention? = none,
-  window: WindowMention? = none,
+  window: Box<WindowMention>? = none,  // boxed, to keep the other events small
 }
 
 pub type State {

@@ -1,4 +1,5 @@
 """What the scripts about a full server share."""
+import datetime
 import http.client
 import itertools
 import pathlib
@@ -71,6 +72,13 @@ class Team:
     def lift(self, mask):
         self.call("DELETE", mask, 204)
 
+    def windows(self, method, path, status, body=None):
+        return call(method, f"{self.path}/windows{path}", next(self.keys), status, body, self.retry_key())
+
+    def plan(self, classes, reason="Repair", **times):
+        """Returns the window's path."""
+        return "/" + self.windows("POST", "", 201, {"classes": classes, "reason": reason, **times})["id"]
+
     def listen(self):
         """Waits for the team's first event on a connection of its own, which it returns."""
         connection = http.client.HTTPConnection("127.0.0.1", PORT)
@@ -79,6 +87,10 @@ class Team:
 
     def show(self, name):
         return self.call("GET", f"/{name}", 200)
+
+
+def in_seconds(seconds):
+    return (datetime.datetime.now(datetime.timezone.utc) + datetime.timedelta(seconds=seconds)).isoformat()
 
 
 def at_once(work, items):

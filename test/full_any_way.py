@@ -5,13 +5,12 @@ Whatever filled it, and however much of the following has gone before, each open
 at once, each mask can be lifted or canceled, scheduled masks begin and end, and each job runs.
 SEED draws another order.
 """
-import datetime
 import os
 import random
 import sys
 
 sys.dont_write_bytecode = True
-from filling import LATER, Platform, Team, at_once, fill, wait_until
+from filling import LATER, Platform, Team, at_once, fill, in_seconds, wait_until
 from service import OPERATOR_TOKEN, send
 
 MEMORY = "64M"
@@ -24,10 +23,6 @@ draw = random.Random(os.environ.get("SEED", "1"))
 
 def job(number, size):
     return {"key": f"{number:0256}", "input": "x" * size}
-
-
-def in_seconds(seconds):
-    return (datetime.datetime.now(datetime.timezone.utc) + datetime.timedelta(seconds=seconds)).isoformat()
 
 
 with Platform("1G") as platform:  # A small server has no room to hash passwords.

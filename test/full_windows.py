@@ -1,0 +1,64 @@
+#!/usr/bin/env python3
+"""Takes repeating windows of the largest size through their occurrences on a full server."""
+import sys
+import time
+
+sys.dont_write_bytecode = True
+from filling import LATER, Platform, Team, at_once, fill, in_seconds, wait_until
+from service import call
+
+CLASSES = [f"{number:064}" for number in range(1000)]
+REASON = "\N{WRENCH}" * 200
+LEAD = 15  # seconds, in which to finish filling the server
+
+
+def plan(first, start, length):
+    times = {"from": in_seconds(start), "until": in_seconds(start + length), "repeat_minutes": 1}
+    return team.plan(CLASSES[first : first + 100], REASON, **times)
+
+
+def state(window):
+    return team.windows("GET", window, 200)["state"]
+
+
+def submit(number):
+    return other.send("POST", "/backlog/jobs", {"key": str(number), "input": "x" * 8000})
+
+
+with Platform("96M") as platform:
+    team = Team("ann", CLASSES, keys=20)
+    other = Team("bo", ["backlog", "open"], keys=20)
+    other.mask("backlog")
+    at_once(submit, range(4500))
+
+    # Most of these are scheduled. One is in effect, so that it recurs without a minute's wait.
+    begins = time.time() + LEAD
+    scheduled = [plan(number % 9 * 100, LEAD, 40) for number in range(99)]
+    recurring = plan(900, LEAD + 5 - 60, 59)
+    jobs = fill(lambda number: submit(number + 4500))
+    assert jobs, "the server was full before the windows were planned"
+    other.windows("POST", "", 507, {"classes": ["open"], "reason": "Repair", **LATER})
+
+    # The stored replies take what room is left, and then the end moves without them.
+    team.sends_retry_keys = True
+    at_once(lambda _: team.windows("PATCH", recurring, 200, {"until": in_seconds(4)}), range(600))
+    team.windows("POST", f"{recurring}/end", 204)
+    assert state(recurring) == "scheduled" and not team.show(CLASSES[900])["is_masked"]
+
+    wait_until(lambda: all(state(window) == "drained" for window in scheduled), "the windows drained")
+    assert 0 <= time.time() - begins < 5
+    assert len(team.show(CLASSES[0])["windows"]) == 11
+    wait_until(lambda: state(recurring) == "drained", "the window began again")
+
+    for window in scheduled:
+        team.windows("PATCH", window, 200, {"until": in_seconds(30)})
+        team.windows("POST", f"{window}/end", 204)
+        assert state(window) == "scheduled"
+    for window in [*scheduled, recurring]:
+        team.windows("DELETE", window, 204)
+        other.lift(other.mask("open"))
+
+    assert not any(at_once(lambda name: team.show(name)["is_masked"], CLASSES))
+    last = call("GET", f"{team.path}/events", team.session, 200)["last"]
+    [event] = call("GET", f"{team.path}/events?after={last - 1}", team.session, 200)["items"]
+    assert event["kind"] == "window_ended" and event["window"]["reason"] == REASON
