@@ -30,6 +30,7 @@ pub fn next_to_start(state: State, class_id: ClassId, now: Moment) -> KeyId? {
   claim if result is some(key) {
     state.classes.row(class_id) is some(class)
       and not class.is_masked(now)
+      and not state.has_window_on(class_id, now)
       and match state.running.row(key) {
         some(run) => run.is_held
         none => state.waiting.row(key)?.place == some(class.started)
@@ -64,6 +65,8 @@ pub fn next_to_start(state: State, class_id: ClassId, now: Moment) -> KeyId? {
 pub spec fn is_ready(state: State, key: KeyId, now: Moment) -> Bool {
   state.classes.row((key.0, key.1)) is some(class)
     and (every mask in class.masks { not mask.has_begun and now < mask.from })
+    and not class.is_in_window
+    and not state.has_window_on((key.0, key.1), now)
     and match state.running.row(key) {
       some(run) => run.is_held and class.running() > 0
       none => state.waiting.row(key)?.place == some(class.started) and class.waiting() > 0

@@ -120,6 +120,9 @@ fn follow_the_clock(edit state: State, edit tx: Tx, class_id: ClassId) {
 
 // Closes or reopens a class, as its masks and windows stand at `now`.
 pub fn refresh(edit state: State, class_id: ClassId, now: Moment) {
+  claim state.is_refreshed(old state, class_id.0, now)
+  claim identical(state.windows, (old state).windows)
+
   class = state.classes.get(class_id) else panic("a class is never removed")
   save_masks(edit state, class_id, class.masks, now)
 }
@@ -137,6 +140,8 @@ fn save_masks(edit state: State, class_id: ClassId, masks: [Mask], now: Moment) 
       not (kept.until is some(until) and until <= now)
         and masks.any(mask => is_same_mask(kept, mask))
     }
+
+  claim state.classes.row(class_id)?.is_in_window == some(state.has_window_on(class_id, now))
 
   var class = state.classes.get(class_id) else panic("the caller has found the class")
   was_masked = class.is_closed()

@@ -19,6 +19,8 @@ fn follow_the_clock(edit state: State, edit tx: Tx, id: WindowId) {
 
 // Brings a window up to `now`, if there is one. A route calls this first, as the timer may be late.
 pub fn catch_up(edit state: State, id: WindowId, now: Moment) {
+  claim state.is_refreshed(old state, id.0, now)
+
   begin_if_due(edit state, id, now)
   if state.windows.get(id) is some(window) and window.has_begun and is_over(window, now) {
     end(edit state, id, window, now)
@@ -29,6 +31,8 @@ pub fn catch_up(edit state: State, id: WindowId, now: Moment) {
 fn is_over(window: Window, now: Moment) -> Bool { window.until is some(until) and until <= now }
 
 fn begin_if_due(edit state: State, id: WindowId, now: Moment) {
+  claim state.is_refreshed(old state, id.0, now)
+
   window = state.windows.get(id) else return
   if window.has_begun or now < window.from { return }
 
@@ -41,6 +45,8 @@ fn begin_if_due(edit state: State, id: WindowId, now: Moment) {
 
 // Ends the present occurrence. The window goes with it, unless it repeats.
 pub fn end(edit state: State, id: WindowId, window: Window, now: Moment) {
+  claim state.is_refreshed(old state, id.0, now)
+
   repeat = window.repeat else return remove(edit state, id, window, now)
   from = next_start(window.from, repeat, now)
   state.windows.put(id, Window { ..window, from, until: from + repeat.length, has_begun: false })
@@ -55,11 +61,16 @@ fn next_start(from: Moment, repeat: Repeat, now: Moment) -> Moment {
 
 // Ends any present occurrence, and removes the window.
 pub fn remove(edit state: State, id: WindowId, window: Window, now: Moment) {
+  claim state.is_refreshed(old state, id.0, now)
+
   state.windows.remove(id)
   announce_end(edit state, id, window, now)
 }
 
 fn announce_end(edit state: State, id: WindowId, window: Window, now: Moment) {
+  claim state.is_refreshed(old state, id.0, now)
+  claim identical(state.windows, (old state).windows)
+
   refresh_classes(edit state, id, window, now)
   if window.has_begun {
     events.record_for_window(edit state, :window_ended, id, window, now)
@@ -67,7 +78,15 @@ fn announce_end(edit state: State, id: WindowId, window: Window, now: Moment) {
 }
 
 fn refresh_classes(edit state: State, id: WindowId, window: Window, now: Moment) {
-  for name in window.classes { masks.refresh(edit state, (id.0, name), now) }
+  claim state.is_refreshed(old state, id.0, now)
+  claim identical(state.windows, (old state).windows)
+
+  for name in window.classes {
+    invariant state.is_refreshed(old state, id.0, now)
+    invariant identical(state.windows, (old state).windows)
+
+    masks.refresh(edit state, (id.0, name), now)
+  }
 }
 
 // ## Draining
@@ -96,6 +115,9 @@ pub fn note_free_worker(edit state: State, class_id: ClassId, now: Moment) {
 }
 
 fn tell_if_drained(edit state: State, id: WindowId, window: Window, now: Moment) {
+  claim state.is_refreshed(old state, id.0, now)
+  claim identical(state.windows, (old state).windows)
+
   if stage(window, running(state, id.0, window)) is :drained and not is_over(window, now) {
     events.record_for_window(edit state, :window_drained, id, window, now)
   }

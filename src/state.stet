@@ -103,6 +103,11 @@ pub data WindowIndexes { changes: store.Due, class: store.Index<ClassId> }
 
 pub WindowIndexes is store.Indexes<WindowId, Window> {
   fn add_keys(edit self, id: WindowId, window: Window) {
+    claim every class_id: ClassId {
+      @class.has(class_id)
+        == ((old @class).has(class_id) or (class_id.0 == id.0 and window.classes.has(class_id.1)))
+    }
+
     @changes.add(window.next_change())
     for name in window.classes { @class.add((id.0, name)) }
   }
@@ -203,12 +208,30 @@ pub State is store.Tables
 
 // Returns the ids of the windows that hold on a class, oldest first.
 pub fn State.windows_on(self, class_id: ClassId, now: Moment) -> List<Text> {
+  claim result.is_empty() == not @has_window_on(class_id, now)
+
   var ids = List<Text>()
   for row in @windows.all_with_key(it => it.class, class_id) {
+    invariant ids.is_empty() == every id: WindowId {
+      _rest.rows_left().has(id) or not @is_covering(id, class_id, now)
+    }
+
     if row.read(window => window.holds(now)) { ids.push(row.key().1) }
   }
 
   ids
+}
+
+// This reads the windows' own classes and times, and not the index.
+pub spec fn State.has_window_on(self, class_id: ClassId, now: Moment) -> Bool {
+  any id: WindowId { @is_covering(id, class_id, now) }
+}
+
+spec fn State.is_covering(self, id: WindowId, class_id: ClassId, now: Moment) -> Bool {
+  id.0 == class_id.0
+    and @windows.row(id) is some(window)
+    and window.classes.has(class_id.1)
+    and (window.has_begun or window.from <= now)
 }
 
 // Whether a mask or a window covers the class.
@@ -429,6 +452,7 @@ pub State is saved_state.Stored {
     kept_starts_unmasked = tx.keeps_rule("no job starts while its class is masked", starts_unmasked)
     proved require kept_starts_unmasked
 
+    // This is proved below, as `no_start_in_a_window`, which doesn't rely on the index.
     starts_outside_windows = running.all_changes(before.running, (key, old_run, new_run) => {
       if not gets_worker(old_run, new_run) { return true }
       for row in windows.all_with_key(it => it.class, (key.0, key.1)) {
@@ -463,6 +487,7 @@ pub State is saved_state.Stored {
     proved require kept_masks_last
 
     if not tx.skips_proof {
+      proved require no_start_in_a_window(before, after, tx.now)
       proved require no_held_job_is_passed(before, after)
       proved require if before.has_orderly_lines() { after.has_orderly_lines() }
       proved require if before.has_orderly_lines() { nobody_is_passed(before, after) }
@@ -479,6 +504,39 @@ fn Mask.continues(self, earlier: Mask) -> Bool {
 
 fn gets_worker(old_run: Run?, new_run: Run?) -> Bool {
   new_run?.is_held == some(false) and old_run?.is_held != some(false)
+}
+
+// ## Windows
+
+spec fn no_start_in_a_window(before: State, after: State, now: Moment) -> Bool {
+  every key: KeyId {
+    if gets_worker(before.running.row(key), after.running.row(key)) {
+      not before.has_window_on((key.0, key.1), now) and not after.has_window_on((key.0, key.1), now)
+    }
+  }
+}
+
+// What a window's beginning or end may do to the other tables: tell its team, and bring the team's
+// classes up to `now`.
+pub spec fn State.is_refreshed(self, was: State, team: Str, now: Moment) -> Bool {
+  identical(@teams, was.teams)
+    and identical(@seats, was.seats)
+    and identical(@waiting, was.waiting)
+    and identical(@running, was.running)
+    and (every key: (Text, Int) { key.0 == team or @events.row(key) == was.events.row(key) })
+    and (every id: ClassId { id.0 == team or @classes.row(id) == was.classes.row(id) })
+    and (every id: ClassId {
+      match (was.classes.row(id), @classes.row(id)) {
+        (some(earlier), some(class)) => class.is_refreshed(earlier, now)
+        (none, none) => true
+        else => false
+      }
+    })
+}
+
+spec fn Class.is_refreshed(self, was: Class, now: Moment) -> Bool {
+  self == Class { ..was, masks: @masks, is_in_window: @is_in_window }
+    and was.masks.all(mask => mask.has_ended(now) or @masks.any(kept => kept.continues(mask)))
 }
 
 // ## The order of a line

@@ -109,7 +109,10 @@ fn look_up(key: KeyId) -> (Job, Bool) {
     and saved.running.row(key)?.job == some(result.0)
     and last Clock.now returned now
     and saved.classes.row((key.0, key.1)) is some(found)
-    and result.1 == found.masks.any(mask => mask.has_begun or mask.from <= now)
+    and result.1
+      == (found.masks.any(mask => mask.has_begun or mask.from <= now)
+        or found.is_in_window
+        or saved.has_window_on((key.0, key.1), now))
 
   state = database.state()
   class = state.classes.get((key.0, key.1)) else panic("a class is never removed")
