@@ -41,6 +41,8 @@ pub fn record_for_window(
   window: Window,
   now: Moment,
 ) {
+  proved require if kind is :window_drained { state.is_drained(id) }
+
   mention = WindowMention { id: id.1, reason: window.reason }
   record(edit state, id.0, Event { kind, at: now, window: Box.of(mention) })
 }

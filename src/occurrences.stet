@@ -4,7 +4,7 @@ import server/jobs
 import server/saved_state { Tx }
 import ./events
 import ./masks
-import ./state { ClassId, database, Repeat, State, Window, WindowId }
+import ./state { ClassId, database, KeyId, Repeat, State, Window, WindowId }
 
 pub fn add_timer(edit router: http.Router<Text>) {
   router.background(() => {
@@ -55,9 +55,20 @@ pub fn end(edit state: State, id: WindowId, window: Window, now: Moment) {
 
 // Of the occurrences after the one at `from`, returns the start of the first that isn't over.
 fn next_start(from: Moment, repeat: Repeat, now: Moment) -> Moment {
+  // It's a whole number of periods later, however late `now` is.
+  claim if 0s < repeat.length < repeat.period() and is_usual(from) and is_usual(now) {
+    from < result
+      and (result - from).micros() % repeat.period().micros() == 0
+      and now < result + repeat.length
+      and (result == from + repeat.period() or result - repeat.period() + repeat.length <= now)
+  }
+
   missed = max((now - (from + repeat.length)) / repeat.period(), 0)
   from + repeat.period() * (missed + 1)
 }
+
+// Within 9,000 years of 1970, where a Moment's arithmetic is exact.
+spec fn is_usual(time: Moment) -> Bool { time.micros().abs() < 1 << 58 }
 
 // Ends any present occurrence, and removes the window.
 pub fn remove(edit state: State, id: WindowId, window: Window, now: Moment) {
@@ -101,7 +112,15 @@ pub fn stage(window: Window, running: Int) -> Stage {
 
 // Counts the jobs of the window's classes that have a worker.
 pub fn running(state: State, team: Str, window: Window) -> Int {
+  claim result >= 0 and (result == 0) == state.is_idle(team, window.classes)
+
   working = state.running.all_with_key(it => it.working, team).keys()
+  prove every key: KeyId {
+    working.has(key) == (key.0 == team and state.running.row(key)?.is_held == some(false))
+  }
+
+  prove state.is_idle(team, window.classes)
+    == every key in working { not window.classes.has(key.1) }
   working.count(key => window.classes.has(key.1))
 }
 
@@ -115,6 +134,7 @@ pub fn note_free_worker(edit state: State, class_id: ClassId, now: Moment) {
 }
 
 fn tell_if_drained(edit state: State, id: WindowId, window: Window, now: Moment) {
+  proved require state.windows.row(id) == some(window)
   claim state.is_refreshed(old state, id.0, now)
   claim identical(state.windows, (old state).windows)
 

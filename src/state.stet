@@ -486,7 +486,28 @@ pub State is saved_state.Stored {
     kept_masks_last = tx.keeps_rule("a mask lasts until it ends or its team lifts it", masks_last)
     proved require kept_masks_last
 
+    windows_are_fixed = windows.all_changes(before.windows, (_, old_window, new_window) => {
+      (some(was), some(window)) = (old_window, new_window) else return true
+      window.classes == was.classes and window.reason == was.reason and window.repeat == was.repeat
+    })
+
+    kept_windows_are_fixed =
+      tx.keeps_rule("a window keeps its classes, reason and repeat", windows_are_fixed)
+    proved require kept_windows_are_fixed
+
+    windows_last = windows.all_changes(before.windows, ((team, _), old_window, new_window) => {
+      was = old_window else return true
+      before.seats.has((team, tx.user_id))
+        or (was.until is some(end) and end <= tx.now)
+        or new_window == some(Window { ..was, has_begun: true })
+    })
+
+    kept_windows_last =
+      tx.keeps_rule("an occurrence lasts until its end, unless its team changes it", windows_last)
+    proved require kept_windows_last
+
     if not tx.skips_proof {
+      proved require drained_windows_stay_drained(before, after)
       proved require no_start_in_a_window(before, after, tx.now)
       proved require no_held_job_is_passed(before, after)
       proved require if before.has_orderly_lines() { after.has_orderly_lines() }
@@ -512,6 +533,25 @@ spec fn no_start_in_a_window(before: State, after: State, now: Moment) -> Bool {
   every key: KeyId {
     if gets_worker(before.running.row(key), after.running.row(key)) {
       not before.has_window_on((key.0, key.1), now) and not after.has_window_on((key.0, key.1), now)
+    }
+  }
+}
+
+// The window has begun, and no job of its classes has a worker.
+pub spec fn State.is_drained(self, id: WindowId) -> Bool {
+  @windows.row(id) is some(window) and window.has_begun and @is_idle(id.0, window.classes)
+}
+
+pub spec fn State.is_idle(self, team: Str, names: [Text]) -> Bool {
+  every key: KeyId {
+    if key.0 == team and names.has(key.1) and @running.row(key) is some(run) { run.is_held }
+  }
+}
+
+spec fn drained_windows_stay_drained(before: State, after: State) -> Bool {
+  every id: WindowId {
+    if before.is_drained(id) and after.windows.row(id)?.has_begun == some(true) {
+      after.is_drained(id)
     }
   }
 }

@@ -266,3 +266,31 @@ test "a job can't start from a window's first instant, or once it has begun" {
   planned = each(window(0s, 1h), window(1h, 2h, has_begun: true))
   expect broken_under(planned, "", state => force_start(edit state, "first")).contains("a window")
 }
+
+test "a window can't lose or gain a class, or change its repeat" {
+  begun = window(-1h, 1h, has_begun: true)
+  expect broken_under(begun, "ann", state => state.windows.put(repair, Window {
+    ..begun,
+    until: noon + 2h,
+  })) == ""
+
+  changed = each(
+    Window { ..begun, classes: [] },
+    Window { ..begun, classes: ["reindex", "backup"] },
+    Window { ..begun, repeat: Repeat { minutes: 180, length: 2h } },
+  )
+
+  expect broken_under(begun, "ann", state => state.windows.put(repair, changed))
+    .contains("keeps its classes")
+}
+
+test "only its team ends an occurrence early" {
+  begun = window(-1h, 1ms, has_begun: true)
+  expect broken_under(begun, "ann", state => state.windows.remove(repair)) == ""
+  expect broken_under(window(-1h, 0s, has_begun: true), "", state => state.windows.remove(repair))
+    == ""
+  expect broken_under(begun, "", state => state.windows.remove(repair)).contains("lasts until")
+  changed = each(Window { ..begun, has_begun: false }, Window { ..begun, until: noon })
+  expect broken_under(begun, "", state => state.windows.put(repair, changed))
+    .contains("lasts until")
+}

@@ -36,6 +36,10 @@ data WindowView {
 WindowView is Json { writes_null = true }
 
 fn window_view(state: State, id: WindowId, window: Window) -> WindowView {
+  claim if state.windows.row(id) == some(window) {
+    (result.state is :drained) == state.is_drained(id)
+  }
+
   running = occurrences.running(state, id.0, window)
   WindowView {
     id: id.1,
@@ -123,6 +127,12 @@ fn add_window(caller: SignedIn<Text>, request: Request, team: Str, new: NewWindo
 }
 
 fn plan(new: NewWindow, now: Moment) -> Window {
+  claim if succeeds {
+    (result.classes, result.from, result.until) == (new.classes, new.from else now, new.until)
+      and result.repeat?.minutes == new.repeat_minutes
+      and if result.repeat is some(it) { result.until == some(result.from + it.length) }
+  }
+
   from = new.from else now
   masks.check_times("window", from, new.until, now)
   window = Window { classes: new.classes, reason: new.reason, from, until: new.until }
@@ -151,20 +161,40 @@ data NewEnd is Json { until: Moment }
 
 fn move_end(caller: SignedIn<Text>, request: Request, team: Str, id: Str, new: NewEnd) -> Response {
   access.write(request, caller, team, (state, tx, insider) => {
-    (window_id, window) = in_effect(edit state, insider, id, tx.now)
-    moved = with_end(window, new.until, tx.now)
-    state.windows.put(window_id, moved)
+    (window_id, moved) = set_end(edit state, insider, id, new.until, tx.now)
     (:urgent, http.json_of(200, window_view(state, window_id, moved)))
   })
 }
 
-fn with_end(window: Window, until: Moment, now: Moment) -> Window {
+fn set_end(
+  edit state: State,
+  insider: Insider,
+  id: Str,
+  until: Moment,
+  now: Moment,
+) -> (WindowId, Window) {
+  // In an occurrence, any time before the next one will do. Nothing else about the window changes,
+  // and no class is touched.
+  claim if (old state).windows.row((insider.team, id)) is some(was)
+      and was.has_begun
+      and not (was.until is some(end) and end <= now) {
+    succeeds
+        == (now < until and not (was.repeat is some(it) and was.from + 1m * it.minutes <= until))
+      and identical(state.classes, (old state).classes)
+      and if succeeds {
+        state.windows.row((insider.team, id)) == some(Window { ..was, until })
+      }
+  }
+
+  (window_id, window) = in_effect(edit state, insider, id, now)
   if until <= now { fail bad_window("A window has to end in the future.") }
   if window.repeat is some(repeat) and window.from + repeat.period() <= until {
     fail bad_window("An occurrence has to end before the next one begins.")
   }
 
-  Window { ..window, until }
+  moved = Window { ..window, until }
+  state.windows.put(window_id, moved)
+  (window_id, moved)
 }
 
 fn end_occurrence(caller: SignedIn<Text>, request: Request, team: Str, id: Str) -> Response {
