@@ -38,5 +38,12 @@ try:
     assert [(each["name"], each["is_masked"]) for each in listed("classes")] == [("reindex", True)]
     jobs = [(job["key"], job["input"], job["merged"]) for job in listed("classes/reindex/waiting")]
     assert jobs == [("orders", 2, 1), ("users", 1, 0)], jobs
+    assert [(event["kind"], event["class"]) for event in listed("events?after=0")] == [("class_masked", "reindex")]
+
+    # A window begins on the class that was already masked.
+    assert listed("windows") == []
+    window = call("POST", f"/teams/{team['id']}/windows", session, 201, {"classes": ["reindex"], "reason": "Repair"})
+    assert [each["windows"] for each in listed("classes")] == [[window["id"]]]
+    assert [event["kind"] for event in listed("events?after=1")] == ["window_began", "window_drained"]
 finally:
     server.kill()
