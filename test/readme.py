@@ -1,5 +1,5 @@
 #!/usr/bin/env python3
-"""Runs README.md's example as it's shown, but on free ports and with the server that was just built."""
+"""Runs README.md's examples as they're shown, but on free ports and with the server that was just built."""
 import os
 import pathlib
 import signal
@@ -9,8 +9,8 @@ import time
 TOP = pathlib.Path(__file__).resolve().parent.parent
 PORT = int(os.environ["PORT"])
 
-section = (TOP / "README.md").read_text().split("## Running it")[1].split("\n## ")[0]
-example = "\n".join(line[4:] for line in section.splitlines() if line.startswith("    "))
+sections = (TOP / "README.md").read_text().split("## Running it")[1].split("\n## Routes")[0]
+example = "\n".join(line[4:] for line in sections.splitlines() if line.startswith("    "))
 example = example.replace(":8080", f":{PORT}").replace(":9090", f":{PORT + 1}")
 os.mkdir("tmp")
 os.symlink(os.environ["PROGRAM"], "tmp/main")
@@ -21,9 +21,11 @@ shell = subprocess.Popen(["bash", "-ec", example], stdout=output.open("a"), star
 try:
     assert shell.wait(60) == 0, output.read_text()
     deadline = time.monotonic() + 60
-    while "'key': 'orders', 'input': {'version': 2}, 'merged': 1" not in output.read_text():
-        assert time.monotonic() < deadline, f"the runner didn't print the job: {output.read_text()}"
+    jobs = ["'key': 'orders', 'input': {'version': 2}, 'merged': 1", "'key': 'during the repair'"]
+    while not all(job in output.read_text() for job in jobs):
+        assert time.monotonic() < deadline, f"the runner didn't print the jobs: {output.read_text()}"
         time.sleep(0.05)
+    assert "It's safe to begin." in output.read_text() and '"window_ended"' in output.read_text(), output.read_text()
     assert '"class_reopened"' in output.read_text() and '"error"' not in output.read_text(), output.read_text()
 finally:
     os.killpg(shell.pid, signal.SIGKILL)  # the server and the runner
