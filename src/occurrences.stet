@@ -92,12 +92,7 @@ fn refresh_classes(edit state: State, id: WindowId, window: Window, now: Moment)
   claim state.is_refreshed(old state, id.0, now)
   claim identical(state.windows, (old state).windows)
 
-  for name in window.classes {
-    invariant state.is_refreshed(old state, id.0, now)
-    invariant identical(state.windows, (old state).windows)
-
-    masks.refresh(edit state, (id.0, name), now)
-  }
+  for name in window.classes { masks.refresh(edit state, (id.0, name), now) }
 }
 
 // ## Draining
@@ -119,8 +114,6 @@ pub fn running(state: State, team: Str, window: Window) -> Int {
     working.has(key) == (key.0 == team and state.running.row(key)?.is_held == some(false))
   }
 
-  prove state.is_idle(team, window.classes)
-    == every key in working { not window.classes.has(key.1) }
   working.count(key => window.classes.has(key.1))
 }
 
