@@ -9,11 +9,16 @@ from service import call
 
 CLASSES = [f"{number:064}" for number in range(1000)]
 REASON = "\N{WRENCH}" * 200
-LEAD = 15  # seconds, in which to finish filling the server
+LEAD = 25  # seconds, in which to finish filling the server
 
 
-def plan(first, start, length):
-    times = {"from": in_seconds(start), "until": in_seconds(start + length), "repeat_minutes": 1}
+def at(seconds):
+    """Returns a time that counts from when the scheduled windows begin."""
+    return in_seconds(begins + seconds - time.time())
+
+
+def plan(first, start, end):
+    times = {"from": at(start), "until": at(end), "repeat_minutes": 1}
     return team.plan(CLASSES[first : first + 100], REASON, **times)
 
 
@@ -33,15 +38,15 @@ with Platform("96M") as platform:
 
     # Most of these are scheduled. One is in effect, so that it recurs without a minute's wait.
     begins = time.time() + LEAD
-    scheduled = [plan(number % 9 * 100, LEAD, 40) for number in range(99)]
-    recurring = plan(900, LEAD + 5 - 60, 59)
+    scheduled = [plan(number % 9 * 100, 0, 55) for number in range(99)]
+    recurring = plan(900, -55, 4)
     jobs = fill(lambda number: submit(number + 4500))
     assert jobs, "the server was full before the windows were planned"
     other.windows("POST", "", 507, {"classes": ["open"], "reason": "Repair", **LATER})
 
     # The stored replies take what room is left, and then the end moves without them.
     team.sends_retry_keys = True
-    at_once(lambda _: team.windows("PATCH", recurring, 200, {"until": in_seconds(4)}), range(600))
+    at_once(lambda _: team.windows("PATCH", recurring, 200, {"until": at(3)}), range(600))
     team.windows("POST", f"{recurring}/end", 204)
     assert state(recurring) == "scheduled" and not team.show(CLASSES[900])["is_masked"]
 
@@ -51,7 +56,7 @@ with Platform("96M") as platform:
     wait_until(lambda: state(recurring) == "drained", "the window began again")
 
     for window in scheduled:
-        team.windows("PATCH", window, 200, {"until": in_seconds(30)})
+        team.windows("PATCH", window, 200, {"until": at(58)})
         team.windows("POST", f"{window}/end", 204)
         assert state(window) == "scheduled"
     for window in [*scheduled, recurring]:
