@@ -1,9 +1,10 @@
 # Notes
 
 ## Open questions
-- **Is a mask urgent on a class that only a window covers?** Here it is, so it gets past a full
-  server and the limit of 100 masks. The ticket says that masks work as before, but also that every
-  rule for a masked class applies, by which it would get 507 or 409. Accepting it harms nobody.
+- **May a drained window gain a class that has a job at work?** Here it may not: the change gets 409
+  `class_at_work`. The ticket names no such refusal, but the team has been told that it's safe to
+  begin, and accepting would break rule 10. To allow it, rules 10 and 12 would have to let a window
+  go back to `draining`, and scripts would have to wait for it again.
 
 ## Rules that must always hold
 1. A key has at most one job running and at most one waiting.
@@ -20,12 +21,16 @@
 8. Only the operator brings a team into being.
 9. Nothing that any team has stored keeps a mask from being lifted, or an open class from being
    masked at once. However full memory is, scheduled masks begin and end, and jobs run. Windows
-   begin, drain, end and recur, and can be moved, ended and deleted.
+   begin, drain, end and recur, and can be moved, ended, deleted, and given any list of classes that
+   adds none.
 10. From when a window is said to be drained until that occurrence ends, no job of its classes is at
     work, or reaches the runner.
 11. A window covers all of its classes or none, and moving its end never opens one for an instant.
 12. Each occurrence of a window gives `window_began`, `window_drained` and `window_ended`, once each
     and in that order. There's no `window_drained` if it ends first.
+13. A class that's in both a window's old list and its new one is never opened by the change, even
+    for an instant.
+14. A change to a window is made whole or not at all.
 
 ## Other rules
 - Anyone may sign up, and an account may be in any number of teams. Accounts that are in no team
@@ -50,10 +55,14 @@
 - A window's event follows those of its classes, so that it's among the last 100.
 - If the occurrence that was next passes wholly while the server is down, it gives `window_began`
   and `window_ended`, but no `window_drained`. Any others that were missed give nothing.
-- While a window is `scheduled`, a `PATCH` gets 409 whatever time it names.
-- If there's no room to store the reply to a lift, an urgent mask or a change to a window, or its
-  sender has used 100,000 idempotency keys that day, it's done without its key. A retry is then taken
-  as a new request.
+- While a window is `scheduled`, a `PATCH` with an `until` gets 409 whatever time it names.
+- A `PATCH` checks its `until` before it looks up its classes. Neither field may be null.
+- When a window's classes change, the added ones give their events before the dropped ones. If it
+  drops the last class that it was waiting for, it has drained.
+- A mask that's set at once on a class that only a window covers is urgent.
+- If there's no room to store the reply to a lift, an urgent mask or a change to a window that adds
+  no class, or its sender has used 100,000 idempotency keys that day, it's done without its key. A
+  retry is then taken as a new request.
 - A team keeps its last 10,000 events, or only its last 100 if memory has no room for more.
 - Setting the server's clock back doesn't undo a mask or an occurrence that has begun.
 - A free worker goes to the team that has the fewest, and teams that are level take turns. One team
