@@ -16,7 +16,8 @@ fn set_up_customer(name: Str) -> Customer {
   wait(1s)
   _ = team.mask("{name}-reindex")
   window = team.window(["{name}-reindex"], until: 1h, repeat_minutes: 120)
-  _ = team.move_end(window, server_time() + 90m)
+  team.add_class("{name}-backup")
+  _ = team.cover(window, ["{name}-reindex", "{name}-backup"], until: server_time() + 90m)
   for key in ["a", "b", "b"] {
     _ = team.submit("{name}-reindex", "{name}-{key}", "{name}'s input")
   }

@@ -1,4 +1,5 @@
 // How a window begins, drains, ends and recurs, and the timer that has it do so.
+import error
 import server/http
 import server/jobs
 import server/saved_state { Tx }
@@ -38,7 +39,7 @@ fn begin_if_due(edit state: State, id: WindowId, now: Moment) {
 
   begun = Window { ..window, has_begun: true }
   state.windows.put(id, begun)
-  refresh_classes(edit state, id, begun, now)
+  refresh_classes(edit state, id, begun.classes, now)
   events.record_for_window(edit state, :window_began, id, begun, now)
   tell_if_drained(edit state, id, begun, now)
 }
@@ -82,17 +83,39 @@ fn announce_end(edit state: State, id: WindowId, window: Window, now: Moment) {
   claim state.is_refreshed(old state, id.0, now)
   claim identical(state.windows, (old state).windows)
 
-  refresh_classes(edit state, id, window, now)
+  refresh_classes(edit state, id, window.classes, now)
   if window.has_begun {
     events.record_for_window(edit state, :window_ended, id, window, now)
   }
 }
 
-fn refresh_classes(edit state: State, id: WindowId, window: Window, now: Moment) {
+fn refresh_classes(edit state: State, id: WindowId, names: [Text], now: Moment) {
   claim state.is_refreshed(old state, id.0, now)
   claim identical(state.windows, (old state).windows)
 
-  for name in window.classes { masks.refresh(edit state, (id.0, name), now) }
+  for name in names { masks.refresh(edit state, (id.0, name), now) }
+}
+
+// ## Changing the classes
+
+// Gives a window these classes, in place of those that it has.
+pub fn cover(edit state: State, id: WindowId, window: Window, names: [Text], now: Moment) {
+  changed = Window { ..window, classes: names }
+  was_drained = stage(window, running(state, id.0, window)) is :drained
+
+  // The repair may be under way, so it's too late to take back the word that it's safe.
+  if was_drained and running(state, id.0, changed) > 0 {
+    fail error.conflict(
+      "The window has drained, so it can't take a class that has a job at work.",
+      code: "class_at_work",
+    )
+  }
+
+  state.windows.put(id, changed)
+  added = names.filter(name => not window.classes.has(name))
+  dropped = window.classes.filter(name => not names.has(name))
+  refresh_classes(edit state, id, added + dropped, now)
+  if not was_drained { tell_if_drained(edit state, id, changed, now) }
 }
 
 // ## Draining
@@ -117,8 +140,8 @@ pub fn running(state: State, team: Str, window: Window) -> Int {
   working.count(key => window.classes.has(key.1))
 }
 
-// Call this when a job of the class has given up its worker. No job gets one during an occurrence,
-// so only one call can find that it has drained.
+// Call this when a job of the class has given up its worker. A window that has drained has no
+// such job, and never gains one, so only one call can find that it has drained.
 pub fn note_free_worker(edit state: State, class_id: ClassId, now: Moment) {
   for id in state.windows_on(class_id, now) {
     window = state.windows.get((class_id.0, id)) else panic("it was just found")

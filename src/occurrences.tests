@@ -86,6 +86,69 @@ test "a window that passed while the server was down is never said to be drained
   })
 }
 
+test "a draining window waits for an added class, and drains once when that's dropped" {
+  with_three_classes(team => {
+    for class in ["backup", "reindex", "reports"] {
+      _ = team.submit(class, "key")
+      wait(3s)
+    }
+
+    window = team.window(["backup"])
+    expect team.progress(window) == ("draining", 1)
+    added = team.cover(window, ["backup", "reindex"])
+    expect added.text_at("state") == "draining" and added.int_at("running") == 2
+    wait(2s)
+    expect team.progress(window) == ("draining", 1)
+
+    last = team.last_event()
+    (heard, dropped) = tasks.all(
+      () => team.events(after: last),
+      () => {
+        wait(500ms)
+        team.cover(window, ["backup"])
+      },
+    )
+
+    expect dropped.text_at("state") == "drained" and dropped.int_at("running") == 0
+    expect heard.map(event => event.kind) == ["class_reopened", "window_drained"]
+    expect heard[0].class == some("reindex")
+    wait(1m)
+    expect team.get("/classes/reindex").int_at("succeeded") == 1
+    expect team.word_of(window) == ["window_began", "window_drained"]
+  })
+}
+
+test "a drained window takes no class that has a job at work, until that has ended or is held" {
+  with_three_classes(team => {
+    window = team.window(["backup"], until: 1h)
+    is_held = each(false, true)
+    if is_held { set_peer("runner", :down) }
+    _ = team.submit("reindex", "orders")
+    wait(1s)
+
+    (was, last) = (team.get(window), team.last_event())
+    for until in [none, some(server_time() + 2h)] {
+      expect refusal(team.cover(window, ["backup", "reindex"], until)) == (409, "class_at_work")
+      expect refusal(team.cover(window, ["reindex"], until)) == (409, "class_at_work")
+    }
+
+    expect team.get(window).body == was.body and team.last_event() == last
+    expect team.cover(window, ["backup", "reports"]).status() == 200
+
+    // A second window drains the class, and hands it over without opening it.
+    second = team.window(["reindex"])
+    _ = team.submit("reindex", "users")
+    set_peer("runner", :ok, optional: true)
+    wait(1m)
+    expect team.progress(second) == ("drained", 0)
+    expect team.cover(window, ["backup", "reindex"]).text_at("state") == "drained"
+    _ = team.delete(second)
+    wait(1m)
+    expect Peers.jobs.size == if is_held { 0 } else { 1 }
+    expect team.word_of(window) == ["window_began", "window_drained"]
+  })
+}
+
 // ## Repeats
 
 test "a window recurs, and gives its word each time" {
@@ -120,12 +183,12 @@ fn shows(team: TestTeam, window: Str, state: Str, from: Str, until: Str) -> Bool
     and shown.text_at("until") == "{in_2030(until)}"
 }
 
-// The window is over `backup`, each Sunday from 02:00 until 04:00. A script's key doesn't expire.
-fn with_weekly_window(scene: fn(TestTeam, Str)) {
+// The window is each Sunday from 02:00 until 04:00. A script's key doesn't expire.
+fn with_weekly_window(classes: List<Text> = ["backup"], scene: fn(TestTeam, Str)) {
   with_three_classes(members => {
     (team, _) = members.new_script("weekly")
     (from, until) = (in_2030("01-06T02:00") - server_time(), in_2030("01-06T04:00") - server_time())
-    scene(team, team.window(["backup"], from, until, repeat_minutes: 10_080))
+    scene(team, team.window(classes, from, until, repeat_minutes: 10_080))
   })
 }
 
@@ -157,6 +220,54 @@ test "moving or ending an occurrence leaves the later ones as planned" {
     wait(61s)
     expect not team.is_masked("backup")
     expect team.word_of(window) == whole_word + whole_word + whole_word
+  })
+}
+
+fn masked_classes(team: TestTeam) -> List<Text> {
+  classes: List<Text> = ["backup", "reindex", "reports"]
+  classes.filter(class => team.is_masked(class))
+}
+
+test "a scheduled window's new classes hold for each occurrence, through a restart" {
+  with_weekly_window((team, window) => {
+    was = team.get(window)
+    changed = team.cover(window, ["reports", "reindex"])
+    expect changed.status() == 200
+    expect changed.body == was.body.replace(`["backup"]`, `["reports","reindex"]`)
+    expect shows(team, window, "scheduled", "01-06T02:00", "01-06T04:00") and team.last_event() == 0
+    for class in ["backup", "reindex", "reports"] { _ = team.submit(class, "key") }
+    wait(1m)
+    expect Peers.jobs.size == 3
+
+    kill()
+    start([])
+    for day in ["01-06", "01-13"] {
+      skip_to("{day}T01:59")
+      expect masked_classes(team).is_empty()
+      wait(1m)
+      expect masked_classes(team) == ["reindex", "reports"]
+    }
+  })
+}
+
+test "a change of classes leaves an end where it was moved to, and holds for later occurrences" {
+  with_weekly_window(["backup", "reindex"], (team, window) => {
+    skip_to("01-06T03:00")
+    expect team.move_end(window, in_2030("01-06T05:30")).status() == 200
+    last = team.last_event()
+    expect team.cover(window, ["reindex", "backup"]).json_at("classes") == `["reindex","backup"]`
+    expect team.last_event() == last
+
+    expect team.cover(window, ["reindex"]).status() == 200
+    expect team.event_kinds(after: last) == ["class_reopened"]
+    expect masked_classes(team) == ["reindex"]
+    expect shows(team, window, "drained", "01-06T02:00", "01-06T05:30")
+
+    skip_to("01-13T02:00")
+    expect shows(team, window, "drained", "01-13T02:00", "01-13T04:00")
+    expect masked_classes(team) == ["reindex"]
+    wait(2h + 1s)
+    expect masked_classes(team).is_empty()
   })
 }
 

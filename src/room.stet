@@ -25,7 +25,7 @@ pub table Need | percent: Int? {
   history      | 67  // older events, and the stored reply to an urgent change
   session      | 70  // It may take one to lift a mask.
   removal      | none
-  urgent       | none  // a lift, a change to a window, or a mask that begins at once on an open class
+  urgent       | none  // a lift, an urgent mask, or a change to a window that adds no class
 }
 
 // How full the server was at one moment. A change can't look for itself.

@@ -119,6 +119,13 @@ pub fn TestTeam.move_end(self, window: Str, until: Moment) -> Reply {
   @client.patch("{@path}{window}", json.object().put("until", "{until}").finish())
 }
 
+// Gives a window these classes, and moves its end too if there's an `until`.
+pub fn TestTeam.cover(self, window: Str, classes: List<Text>, until: Moment? = none) -> Reply {
+  @client.patch("{@path}{window}", json.encode(Changes { classes, until }))
+}
+
+data Changes is json.Json { classes: List<Text>, until: Moment? }
+
 pub fn TestTeam.end(self, window: Str) -> Reply { @post("{window}/end", "") }
 
 pub fn refusal(reply: Reply) -> (Int, Text) { (reply.status(), reply.text_at("error")) }
@@ -144,6 +151,8 @@ pub data HeardEvent is json.Json { kind: Text, class: Text?, job: HeardJob?, win
 pub fn TestTeam.events(self, after: Int) -> List<HeardEvent> {
   json.decode<List<HeardEvent>>(@get("/events?after={after}").json_at("items"))
 }
+
+pub fn TestTeam.last_event(self) -> Int { @get("/events").int_at("last") }
 
 pub fn TestTeam.event_kinds(self, after: Int) -> List<Text> {
   @events(after).map(event => event.kind)

@@ -486,13 +486,17 @@ pub State is saved_state.Stored {
     kept_masks_last = tx.keeps_rule("a mask lasts until it ends or its team lifts it", masks_last)
     proved require kept_masks_last
 
-    windows_are_fixed = windows.all_changes(before.windows, (_, old_window, new_window) => {
+    windows_are_fixed = windows.all_changes(before.windows, ((team, _), old_window, new_window) => {
       (some(was), some(window)) = (old_window, new_window) else return true
-      window.classes == was.classes and window.reason == was.reason and window.repeat == was.repeat
+      window.reason == was.reason
+        and window.repeat == was.repeat
+        and (window.classes == was.classes or before.seats.has((team, tx.user_id)))
     })
 
-    kept_windows_are_fixed =
-      tx.keeps_rule("a window keeps its classes, reason and repeat", windows_are_fixed)
+    kept_windows_are_fixed = tx.keeps_rule(
+      "a window keeps its reason and repeat, and only its team changes its classes",
+      windows_are_fixed,
+    )
     proved require kept_windows_are_fixed
 
     windows_last = windows.all_changes(before.windows, ((team, _), old_window, new_window) => {

@@ -267,7 +267,7 @@ test "a job can't start from a window's first instant, or once it has begun" {
   expect broken_under(planned, "", state => force_start(edit state, "first")).contains("a window")
 }
 
-test "a window can't lose or gain a class, or change its repeat" {
+test "a window can't change its reason or repeat" {
   begun = window(-1h, 1h, has_begun: true)
   expect broken_under(begun, "ann", state => state.windows.put(repair, Window {
     ..begun,
@@ -275,13 +275,21 @@ test "a window can't lose or gain a class, or change its repeat" {
   })) == ""
 
   changed = each(
-    Window { ..begun, classes: [] },
-    Window { ..begun, classes: ["reindex", "backup"] },
+    Window { ..begun, reason: "another" },
     Window { ..begun, repeat: Repeat { minutes: 180, length: 2h } },
   )
 
   expect broken_under(begun, "ann", state => state.windows.put(repair, changed))
-    .contains("keeps its classes")
+    .contains("keeps its reason and repeat")
+}
+
+test "only its team has a window lose or gain a class" {
+  planned = window(1h, 2h)
+  changed =
+    each(Window { ..planned, classes: [] }, Window { ..planned, classes: ["reindex", "backup"] })
+  expect broken_under(planned, "ann", state => state.windows.put(repair, changed)) == ""
+  expect broken_under(planned, "", state => state.windows.put(repair, changed))
+    .contains("only its team changes its classes")
 }
 
 test "only its team ends an occurrence early" {

@@ -7,6 +7,7 @@ import ./access { Insider }
 import ./masks
 import ./occurrences { Stage }
 import ./paging { Page, PageWanted, page_of }
+import ./room { Need }
 import ./state { database, Repeat, RepeatMinutes, State, Window, WindowId }
 
 const max_windows = 100
@@ -15,7 +16,7 @@ pub fn add_routes(edit router: http.Router<Text>) {
   router.write("POST /teams/:team/windows", add_window)
   router.read("GET /teams/:team/windows", list_windows)
   router.read("GET /teams/:team/windows/:id", show_window)
-  router.write("PATCH /teams/:team/windows/:id", move_end)
+  router.write("PATCH /teams/:team/windows/:id", change_window)
   router.write("POST /teams/:team/windows/:id/end", end_occurrence)
   router.write("DELETE /teams/:team/windows/:id", delete_window)
 }
@@ -110,10 +111,7 @@ data NewWindow is Json {
 
 fn add_window(caller: SignedIn<Text>, request: Request, team: Str, new: NewWindow) -> Response {
   access.write(request, caller, team, (state, tx, insider) => {
-    if not new.classes.all(name => state.classes.has((insider.team, name))) {
-      fail error.bad_request("The team has no such class.", code: "no_such_class")
-    }
-
+    check_classes(state, insider, new.classes)
     planned = plan(new, tx.now)
     if state.windows.count_under(insider.team) >= max_windows {
       fail error.conflict("The team has too many windows.", code: "too_many_windows")
@@ -124,6 +122,12 @@ fn add_window(caller: SignedIn<Text>, request: Request, team: Str, new: NewWindo
     (window_id, window) = up_to_date(edit state, insider, id, tx.now)
     (:new_data, Created(window_view(state, window_id, window)).respond())
   })
+}
+
+fn check_classes(state: State, insider: Insider, names: [Text]) {
+  if not names.all(name => state.classes.has((insider.team, name))) {
+    fail error.bad_request("The team has no such class.", code: "no_such_class")
+  }
 }
 
 fn plan(new: NewWindow, now: Moment) -> Window {
@@ -155,24 +159,42 @@ fn up_to_date(edit state: State, insider: Insider, id: Str, now: Moment) -> (Win
 }
 
 // ## Changing
-// None of these adds to a window, so a full server still takes them.
+// Only a new class adds to a window, so a full server still takes every other change.
 
-data NewEnd is Json { until: Moment }
+data Changes { classes: ClassNames? = none, until: Moment? = none }
+  where classes is not none or until is not none, "needs classes, until or both"
 
-fn move_end(caller: SignedIn<Text>, request: Request, team: Str, id: Str, new: NewEnd) -> Response {
+Changes is Json { null_is_none = false }
+
+fn change_window(
+  caller: SignedIn<Text>,
+  request: Request,
+  team: Str,
+  id: Str,
+  new: Changes,
+) -> Response {
   access.write(request, caller, team, (state, tx, insider) => {
-    (window_id, moved) = set_end(edit state, insider, id, new.until, tx.now)
-    (:urgent, http.json_of(200, window_view(state, window_id, moved)))
+    if new.until is some(until) { set_end(edit state, insider, id, until, tx.now) }
+    need = if new.classes is some(names) {
+      set_classes(edit state, insider, id, names, tx.now)
+    } else {
+      Need.urgent
+    }
+
+    (window_id, window) = insider.window(state, id)
+    (need, http.json_of(200, window_view(state, window_id, window)))
   })
 }
 
-fn set_end(
-  edit state: State,
-  insider: Insider,
-  id: Str,
-  until: Moment,
-  now: Moment,
-) -> (WindowId, Window) {
+// Returns what room the change needs.
+fn set_classes(edit state: State, insider: Insider, id: Str, names: [Text], now: Moment) -> Need {
+  (window_id, window) = up_to_date(edit state, insider, id, now)
+  check_classes(state, insider, names)
+  occurrences.cover(edit state, window_id, window, names, now)
+  if names.all(name => window.classes.has(name)) { :urgent } else { :new_data }
+}
+
+fn set_end(edit state: State, insider: Insider, id: Str, until: Moment, now: Moment) {
   // In an occurrence, any time before the next one will do. Nothing else about the window changes,
   // and no class is touched.
   claim if (old state).windows.row((insider.team, id)) is some(was)
@@ -192,9 +214,7 @@ fn set_end(
     fail bad_window("An occurrence has to end before the next one begins.")
   }
 
-  moved = Window { ..window, until }
-  state.windows.put(window_id, moved)
-  (window_id, moved)
+  state.windows.put(window_id, Window { ..window, until })
 }
 
 fn end_occurrence(caller: SignedIn<Text>, request: Request, team: Str, id: Str) -> Response {

@@ -167,6 +167,10 @@ test "a window has at most 100 classes, and 200 characters of reason" {
       body = json.object().put("classes", copy names[..classes]).put("reason", "é".repeat(chars))
       expect team.post("/windows", body.finish()).status() == status
     }
+
+    window = team.window(["backup"])
+    expect team.cover(window, names).status() == 400
+    expect team.cover(window, copy names[1..]).status() == 200
   })
 }
 
@@ -231,5 +235,96 @@ test "another team's key gets 404 on each of a window's routes" {
     }
 
     expect team.get(window).json_at("until") == "null"
+  })
+}
+
+// ## Changing the classes
+
+// Returns the events that follow this number, as "KIND CLASS" or "KIND", without waiting for any.
+fn told_since(team: TestTeam, last: Int) -> List<Text> {
+  if team.last_event() == last { return [] }
+  team.events(after: last).map(event => "{event.kind} {event.class else ""}".trim())
+}
+
+test "a window masks an added class at once, and a dropped one reopens" {
+  with_three_classes(team => {
+    window = team.window(["backup"])
+    _ = team.submit("backup", "db")
+    last = team.last_event()
+    changed = team.cover(window, ["backup", "reindex"])
+    expect changed.status() == 200 and changed.body == team.get(window).body
+    expect changed.json_at("classes") == `["backup","reindex"]`
+    expect team.progress(window) == ("drained", 0)
+    expect told_since(team, last) == ["class_masked reindex"]
+    expect windows_of(team, "reindex") == [window]
+
+    for i, key in ["a", "b", "a"] { _ = team.submit("reindex", key, "{i}") }
+    wait(1m)
+    expect team.waiting("reindex") == ["a=2+1", "b=1+0"]
+    expect team.get("/classes/reindex").int_at("merged") == 1
+
+    expect team.cover(window, ["backup"]).status() == 200
+    wait(1s)
+    expect told_since(team, last + 1)
+      == ["class_reopened reindex", "job_started reindex", "job_started reindex"]
+    expect summary(Peers.jobs) == ["a=2", "b=1"] and team.waiting("backup") == ["db=+0"]
+  })
+}
+
+test "a class that a mask or another window covers gives no event as it's added or dropped" {
+  with_three_classes(team => {
+    (a, b) = (team.window(["backup"]), team.window(["reindex", "reports"]))
+    mask = team.mask("reports")
+    last = team.last_event()
+    expect team.cover(a, ["backup", "reindex"]).status() == 200
+    expect windows_of(team, "reindex") == [a, b]
+    expect team.cover(b, ["backup"]).status() == 200
+    expect told_since(team, last).is_empty()
+    expect ["backup", "reindex", "reports"].all(class => team.is_masked(class))
+    expect "/windows/{team.get("/windows").text_at("items.0.id")}" == a
+
+    _ = team.delete(mask)
+    expect told_since(team, last) == ["class_reopened reports"]
+    _ = team.delete(a)
+    expect told_since(team, last + 1) == ["class_reopened reindex", "window_ended"]
+  })
+}
+
+test "a change that's refused leaves a window as it was, and one that isn't is made whole" {
+  with_three_classes(team => {
+    window = team.window(["backup"], until: 2h)
+    (was, last, until) = (team.get(window), team.last_event(), server_time() + 3h)
+    for end in [none, some(until)] {
+      expect refusal(team.cover(window, ["reindex", "nope"], end)) == (400, "no_such_class")
+    }
+
+    expect refusal(team.cover(window, ["reindex"], server_time() - 1h)) == (400, "bad_window")
+    for body in [
+      `{}`,
+      `{"classes":[]}`,
+      `{"classes":["reindex","reindex"]}`,
+      `{"classes":["reindex"],"until":null}`,
+      `{"classes":null,"until":"2030-01-01T00:00:00Z"}`,
+      `{"classes":["reindex"],"reason":"Another"}`,
+    ] {
+      expect team.client.patch("{team.path}{window}", body).status() == 400
+    }
+
+    (other, _) = new_team("bo").new_script("theirs")
+    other.add_class("reindex")
+    for caller in [TestTeam { client: other.client, path: team.path }, other] {
+      expect caller.cover(window, ["reindex"]).status() == 404
+    }
+
+    expect team.get(window).body == was.body and told_since(team, last).is_empty()
+
+    changed = team.cover(window, ["reindex"], until)
+    expect changed.json_at("classes") == `["reindex"]` and changed.text_at("until") == "{until}"
+    expect team.get(window).body == changed.body
+    expect told_since(team, last) == ["class_masked reindex", "class_reopened backup"]
+
+    later = team.window(["backup"], from: 1h, until: 2h)
+    expect refusal(team.cover(later, ["reindex"], until)) == (409, "not_in_effect")
+    expect team.get(later).json_at("classes") == `["backup"]`
   })
 }
