@@ -499,6 +499,28 @@ pub State is saved_state.Stored {
     )
     proved require kept_windows_are_fixed
 
+    classes_follow = windows.all_changes(before.windows, ((team, _), old_window, new_window) => {
+      (some(was), some(window)) = (old_window, new_window) else return true
+      was.classes == window.classes or (was.classes + window.classes).all(name => {
+        class = classes.get((team, name)) else return false
+        if window.classes.has(name) {
+          class.is_in_window or not window.has_begun
+        } else {
+          class.is_in_window != after.windows_on((team, name), tx.now).is_empty()
+        }
+      })
+    })
+
+    tx.guard_rule("classes close and reopen in the same change as a window's list", classes_follow)
+
+    // This would notice a class that's opened and closed again within one change.
+    never_ajar = events.all_changes(before.events, ((team, _), _, event) => {
+      some(Event { kind: :class_reopened, class: some(name), .. }) = event else return true
+      after.windows_on((team, name), tx.now).is_empty()
+    })
+
+    tx.guard_rule("no class reopens while a window covers it", never_ajar)
+
     windows_last = windows.all_changes(before.windows, ((team, _), old_window, new_window) => {
       was = old_window else return true
       before.seats.has((team, tx.user_id))

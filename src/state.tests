@@ -1,6 +1,7 @@
 // These tests break each rule in `State.rules` on purpose. The routes never do, so nothing else
 // would notice if a rule were weakened.
 import ./line
+import ./masks
 
 const noon = Moment.from_ms(1_800_000_000_000)
 const reindex: ClassId = ("team", "reindex")
@@ -240,6 +241,7 @@ test "a mask that has begun holds, though the clock is set back" {
 // ## Windows
 
 const repair: WindowId = ("team", "repair")
+const backup: ClassId = ("team", "backup")
 
 fn window(from: Duration, until: Duration, has_begun: Bool = false) -> Window {
   Window { classes: ["reindex"], reason: "r", from: noon + from, until: noon + until, has_begun }
@@ -248,6 +250,7 @@ fn window(from: Duration, until: Duration, has_begun: Bool = false) -> Window {
 // Returns the rule that's broken by an edit of `busy_state`, where the team has this window.
 fn broken_under(planned: Window, user_id: Str, make_edit: fn(edit State)) -> Text {
   var before = busy_state()
+  before.classes.insert(backup, Class {})
   before.windows.insert(repair, planned)
   _ = before.classes.update(reindex, class => { class.is_in_window = planned.has_begun })
   rule_broken_from(before, user_id, make_edit)
@@ -290,6 +293,38 @@ test "only its team has a window lose or gain a class" {
   expect broken_under(planned, "ann", state => state.windows.put(repair, changed)) == ""
   expect broken_under(planned, "", state => state.windows.put(repair, changed))
     .contains("only its team changes its classes")
+}
+
+// Gives the window these classes, and brings only those in `refreshed` up to date.
+fn set_classes(edit state: State, names: List<Text>, refreshed: [ClassId]) {
+  _ = state.windows.update(repair, planned => { planned.classes = names })
+  for id in refreshed { masks.refresh(edit state, id, noon) }
+}
+
+test "a window's classes can't be half changed" {
+  begun = window(-1h, 1h, has_begun: true)
+  expect broken_under(begun, "ann", state => set_classes(edit state, ["backup"], [backup, reindex]))
+    == ""
+  expect broken_under(
+    begun,
+    "ann",
+    state => set_classes(edit state, ["backup"], [each(backup, reindex)]),
+  ).contains("in the same change")
+  expect broken_under(window(1h, 2h), "ann", state => set_classes(edit state, ["nope"], []))
+    .contains("in the same change")
+}
+
+test "a class that a window keeps can't be opened, even for an instant" {
+  begun = window(-1h, 1h, has_begun: true)
+  expect broken_under(begun, "ann", state => {
+    set_classes(edit state, [], [reindex])
+    set_classes(edit state, ["backup", "reindex"], [backup, reindex])
+  }).contains("no class reopens")
+
+  expect broken_under(begun, "ann", state => {
+    set_classes(edit state, ["backup", "reindex"], [backup])
+    state.classes.put(reindex, Class { places: 4, started: 1 })
+  }).contains("in the same change")
 }
 
 test "only its team ends an occurrence early" {
