@@ -3,7 +3,7 @@ import json
 import tasks
 import server/scenarios { Peers, becomes_true, kill, set_peer, start, wait }
 import ./fake_runner { FakeRunner, job_time, summary }
-import ./scene { HeardEvent, TestTeam, server_time, with_three_classes }
+import ./scene { HeardEvent, TestTeam, refusal, server_time, with_three_classes }
 
 with scenarios, Peers = FakeRunner {}
 
@@ -11,11 +11,15 @@ fn is_at_work(classes: [Text]) -> Bool {
   Peers.jobs.any(job => classes.has(job.class) and Clock.monotonic() < job.began + job_time)
 }
 
+// The classes that a window has once its team has had `after` events.
+data Coverage { after: Int = 0, classes: List<Text> }
+
 // Each occurrence begins, perhaps drains, and ends. No job of its classes starts once it has begun,
 // and none is heard of once it has drained. Nor does one of them reopen before the end is told.
-fn expect_orderly_word(heard: [HeardEvent], window: Str, classes: [Text]) {
+fn expect_orderly_word(heard: [HeardEvent], window: Str, history: [Coverage]) {
   var said: Text = "window_ended"
   for i, event in heard {
+    classes = history.last_where(it => it.after <= i)?.classes else panic("it began with some")
     if event.window is some(it) and window == "/windows/{it.id}" {
       expect (said, event.kind) is ("window_ended", "window_began")
         | ("window_began", "window_drained")
@@ -67,7 +71,7 @@ test "whatever fails, a window drains once, and then no job of its classes is at
     wait(1m)
     expect summary(Peers.jobs).sorted() == ["db=", "orders="]
     expect team.word_of(window) == ["window_began", "window_drained", "window_ended"]
-    expect_orderly_word(team.events(after: 0), window, classes)
+    expect_orderly_word(team.events(after: 0), window, [Coverage { classes }])
   })
 }
 
@@ -93,6 +97,57 @@ test "when callers move an end as it arrives, the window either goes on unbroken
   })
 }
 
+test "whatever fails, a change to a window is whole, and a drained one gains no job at work" {
+  set_time_limit(5m)
+  with_three_classes(team => {
+    window = team.window(["backup", "reports"])
+    until = server_time() + 1000h
+    _ = team.submit("backup", "db")
+    simulate(() => {
+      _ = tasks.all(
+        () => team.submit("reindex", "orders"),
+        () => team.cover(window, ["reindex", "backup"], until),
+      )
+    })
+
+    shown = team.get(window)
+    is_changed = shown.json_at("until") != "null"
+    expect shown.json_at("classes")
+      == if is_changed { `["reindex","backup"]` } else { `["backup","reports"]` }
+    expect team.is_masked("reindex") == is_changed and team.is_masked("reports") != is_changed
+    expect team.progress(window) == ("drained", 0)
+    if is_changed { expect not is_at_work(["reindex"]) }
+
+    begun = Peers.jobs.size
+    wait(2m)
+    if is_changed { expect Peers.jobs.size == begun }
+    expect team.waiting("backup") == ["db=+0"]
+    expect team.word_of(window) == ["window_began", "window_drained"]
+  })
+}
+
+test "when callers change a window's classes at once, one list wins, and a class in all stays shut" {
+  with_three_classes(team => {
+    window = team.window(["backup", "reindex"])
+    for class in ["backup", "reindex"] { _ = team.submit(class, class) }
+    lists: List<List<Text>> = [["backup"], ["reports", "backup"], ["reindex", "backup"]]
+    simulate(only: [], () => {
+      replies = tasks.map(lists, classes => team.cover(window, classes))
+      expect replies[0].status() == 200 and replies[1].status() == 200
+      expect replies[2].status() == 200 or refusal(replies[2]) == (409, "class_at_work")
+    })
+
+    wait(1s)
+    classes = json.decode<List<Text>>(team.get(window).json_at("classes"))
+    expect lists.has(classes) and not is_at_work(classes)
+    for class in ["reindex", "reports"] { expect team.is_masked(class) == classes.has(class) }
+
+    _ = team.delete(window)
+    expect team.word_of(window) == ["window_began", "window_drained", "window_ended"]
+    expect_orderly_word(team.events(after: 0), window, [Coverage { classes: ["backup"] }])
+  })
+}
+
 // ## Drawn requests
 // An action comes every ten seconds, and each planned time is halfway between two of them.
 
@@ -103,6 +158,7 @@ type Action =
   | submit(Class)
   | plan(Class, covers_both: Bool, delay: Ticks, length: Ticks, repeats: Bool)
   | move_end(Size, Ticks)
+  | cover(Size, Class, covers_both: Bool, end: Ticks?)
   | end(Size)
   | delete(Size)
   | toggle_mask
@@ -113,7 +169,16 @@ type Action =
 type Actions = List<Action> where it.size <= 20
 
 // The model lists each occurrence that isn't over, and repeats every two minutes.
-data PlainWindow { path: Text, classes: List<Text>, occurrences: List<(Moment, Moment)> }
+data PlainWindow {
+  path: Text,
+  classes: List<Text>,
+  occurrences: List<(Moment, Moment)>,
+  history: List<Coverage>,
+}
+
+fn names(class: Class, covers_both: Bool) -> List<Text> {
+  if covers_both { ["reindex", "backup"] } else { [class.name] }
+}
 
 fn PlainWindow.is_in_effect(self) -> Bool {
   @occurrences.first() is some((from, _)) and from <= server_time()
@@ -124,6 +189,39 @@ fn PlainWindow.status(self, usual: Int) -> Int {
   if @occurrences.is_empty() { 404 } else if @is_in_effect() { usual } else { 409 }
 }
 
+fn PlainWindow.status_of_move(self, until: Moment) -> Int {
+  is_bad = until <= server_time() or (@occurrences.get(1) is some((next, _)) and next <= until)
+  @status(if is_bad { 400 } else { 200 })
+}
+
+fn PlainWindow.cover(edit self, team: TestTeam, classes: List<Text>, until: Moment?) {
+  status = match until {
+    some(end) => @status_of_move(end)
+    none => if @occurrences.is_empty() { 404 } else { 200 }
+  }
+
+  if status != 200 {
+    expect team.cover(@path, classes, until).status() == status
+    return
+  }
+
+  // A job may start or end between these requests, so this looks both before and after.
+  last = team.last_event()
+  (was_drained, was_busy) = (is_drained(team, @path), is_busy(team, classes))
+  reply = team.cover(@path, classes, until)
+  if reply.status() != 200 {
+    expect refusal(reply) == (409, "class_at_work")
+    expect is_drained(team, @path) and (was_busy or is_busy(team, classes))
+    return
+  }
+
+  if was_drained { expect not is_busy(team, classes) }
+  @history.push(Coverage { after: last, classes: classes.filter(class => @classes.has(class)) })
+  @history.push(Coverage { after: team.last_event(), classes })
+  @classes = classes
+  if until is some(end) { @occurrences[0].1 = end }
+}
+
 data Model { windows: List<PlainWindow> = [], mask: Text? = none, is_down: Bool = false }
 
 fn Model.act(edit self, team: TestTeam, action: Action) {
@@ -131,20 +229,23 @@ fn Model.act(edit self, team: TestTeam, action: Action) {
   match action {
     :submit(class) => expect team.submit(class.name, "{now}").status() == 202
     :plan(class, covers_both, delay, length, repeats) => {
-      classes: List<Text> = if covers_both { ["reindex", "backup"] } else { [class.name] }
+      classes = names(class, covers_both)
       (from, until) = (10s * delay - 5s, 10s * (delay + length) + 5s)
       path = team.window(classes, from, until, if repeats { some(2) } else { none })
       count = if repeats { 20 } else { 1 }
       occurrences = List.filled_by(count, i => (now + from + 2m * i, now + until + 2m * i))
-      @windows.push(PlainWindow { path, classes, occurrences })
+      @windows.push(PlainWindow { path, classes, occurrences, history: [Coverage { classes }] })
     }
     :move_end(which, ticks) => {
       edit window = @windows.get(which % max(@windows.size, 1)) else return
       until = now + 20s * ticks - 5s
-      is_bad = until <= now or (window.occurrences.get(1) is some((next, _)) and next <= until)
       status = team.move_end(window.path, until).status()
-      expect status == window.status(if is_bad { 400 } else { 200 })
+      expect status == window.status_of_move(until)
       if status == 200 { window.occurrences[0].1 = until }
+    }
+    :cover(which, class, covers_both, end) => {
+      edit window = @windows.get(which % max(@windows.size, 1)) else return
+      window.cover(team, names(class, covers_both), end.map(ticks => now + 20s * ticks - 5s))
     }
     :end(which) => {
       edit window = @windows.get(which % max(@windows.size, 1)) else return
@@ -188,6 +289,7 @@ fn Model.compare(edit self, team: TestTeam) {
       expect (json.decode<Moment>(shown.json_at(name)) - planned).abs() < 1s
     }
 
+    expect shown.json_at("classes") == json.encode(window.classes)
     state = shown.text_at("state")
     expect (state != "scheduled") == window.is_in_effect()
     if state == "drained" { expect not is_at_work(window.classes) }
@@ -210,6 +312,12 @@ fn with_workers(team: TestTeam, class: Str) -> Int {
   runs.count(run => not run.is_held)
 }
 
+fn is_busy(team: TestTeam, classes: [Text]) -> Bool {
+  classes.any(class => with_workers(team, class) > 0)
+}
+
+fn is_drained(team: TestTeam, window: Str) -> Bool { team.progress(window).0 == "drained" }
+
 fn check_actions(actions: [Action]) {
   with_three_classes(team => {
     var model = Model {}
@@ -229,7 +337,7 @@ fn check_actions(actions: [Action]) {
 
     _ = team.mask("reports")  // so that there's an event to read
     heard = team.events(after: 0)
-    for window in model.windows { expect_orderly_word(heard, window.path, window.classes) }
+    for window in model.windows { expect_orderly_word(heard, window.path, window.history) }
     for class in Class.all {
       told = heard.filter(event => event.class == some(class.name) and event.job is none)
       expect told.chunks(2)
@@ -251,4 +359,12 @@ test "the same is true when a job is held" {
   actions += [:toggle_outage, :submit(:reindex), :let_time_pass, :move_end(0, 2)]
   actions.push(each(Action.let_time_pass, :crash, :end(0), :toggle_outage))
   check_actions(actions + [:let_time_pass, :let_time_pass, :let_time_pass])
+}
+
+// Few draws change the classes of a window while a job has a worker.
+test "the same is true when a window's classes change around a job at work" {
+  var actions: List<Action> = [:toggle_outage, :submit(:backup)]
+  actions.push(:plan(each(Class.all), false, 0, 7, true))
+  actions += [:cover(0, each(Class.all), each(false, true), 6), :toggle_outage, :submit(:reindex)]
+  check_actions(actions + [:let_time_pass, :let_time_pass, :cover(0, :backup, false, none)])
 }
