@@ -26,6 +26,8 @@ pub fn add_trimming(edit router: http.Router<Text>) { router.background(trim_whe
 // ## Recording
 
 pub fn record_for_class(edit state: State, kind: EventKind, class_id: ClassId, now: Moment) {
+  proved require if kind is :class_reopened { not state.has_window_on(class_id, now) }
+
   record(edit state, class_id.0, Event { kind, at: now, class: class_id.1 })
 }
 

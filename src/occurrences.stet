@@ -93,6 +93,15 @@ fn refresh_classes(edit state: State, id: WindowId, names: [Text], now: Moment) 
   claim state.is_refreshed(old state, id.0, now)
   claim identical(state.windows, (old state).windows)
 
+  claim if names.is_empty() { identical(state.events, (old state).events) }
+  claim every name: Text {
+    if names.has(name) {
+      state.classes.row((id.0, name))?.is_in_window == some(state.has_window_on((id.0, name), now))
+    } else {
+      state.classes.row((id.0, name)) == (old state).classes.row((id.0, name))
+    }
+  }
+
   for name in names { masks.refresh(edit state, (id.0, name), now) }
 }
 
@@ -100,6 +109,35 @@ fn refresh_classes(edit state: State, id: WindowId, names: [Text], now: Moment) 
 
 // Gives a window these classes, in place of those that it has.
 pub fn cover(edit state: State, id: WindowId, window: Window, names: [Text], now: Moment) {
+  proved require state.windows.row(id) == some(window)
+  claim state.is_refreshed(old state, id.0, now)
+
+  // It's only refused if a drained window would gain a job that has a worker.
+  claim fails == ((old state).is_drained(id) and not (old state).is_idle(id.0, names))
+  claim if succeeds {
+    state.windows.row(id) == some(Window { ..window, classes: names })
+      and state.windows.differs_only_at((old state).windows, id)
+  }
+
+  // A class that's in both lists, or in neither, isn't touched.
+  claim every name: Text {
+    if names.has(name) == window.classes.has(name) {
+      state.classes.row((id.0, name)) == (old state).classes.row((id.0, name))
+    }
+  }
+
+  // An added or dropped class is closed just if some window now covers it.
+  claim every name: Text {
+    if succeeds and names.has(name) != window.classes.has(name) {
+      state.classes.row((id.0, name))?.is_in_window == some(state.has_window_on((id.0, name), now))
+    }
+  }
+
+  // The same classes, in any order, give no event.
+  claim if (every name: Text { names.has(name) == window.classes.has(name) }) {
+    identical(state.events, (old state).events)
+  }
+
   changed = Window { ..window, classes: names }
   was_drained = stage(window, running(state, id.0, window)) is :drained
 

@@ -174,20 +174,37 @@ fn change_window(
   new: Changes,
 ) -> Response {
   access.write(request, caller, team, (state, tx, insider) => {
-    if new.until is some(until) { set_end(edit state, insider, id, until, tx.now) }
-    need = if new.classes is some(names) {
-      set_classes(edit state, insider, id, names, tx.now)
-    } else {
-      Need.urgent
-    }
-
+    need = apply(edit state, insider, id, new, tx.now)
     (window_id, window) = insider.window(state, id)
     (need, http.json_of(200, window_view(state, window_id, window)))
   })
 }
 
-// Returns what room the change needs.
-fn set_classes(edit state: State, insider: Insider, id: Str, names: [Text], now: Moment) -> Need {
+// Returns what room the changes need.
+fn apply(edit state: State, insider: Insider, id: Str, new: Changes, now: Moment) -> Need {
+  claim state.is_refreshed(old state, insider.team, now)
+
+  // The window gets all that was asked for, and unless its timer is due, nothing else changes in
+  // it.
+  claim if succeeds
+      and (old state).windows.row((insider.team, id)) is some(was)
+      and not (was.next_change() is some(at) and at <= now) {
+    state.windows.row((insider.team, id)) == some(Window {
+      ..was,
+      classes: new.classes else was.classes,
+      until: new.until else was.until,
+    })
+  }
+
+  // A change that adds no class may use the room that's kept back, and no other may.
+  claim if succeeds and (old state).windows.row((insider.team, id)) is some(was) {
+    (result is :new_data)
+        == (new.classes is some(names) and any name in names { not was.classes.has(name) })
+      and result is :urgent | :new_data
+  }
+
+  if new.until is some(until) { set_end(edit state, insider, id, until, now) }
+  names = new.classes else return :urgent
   (window_id, window) = up_to_date(edit state, insider, id, now)
   check_classes(state, insider, names)
   occurrences.cover(edit state, window_id, window, names, now)
@@ -195,6 +212,8 @@ fn set_classes(edit state: State, insider: Insider, id: Str, names: [Text], now:
 }
 
 fn set_end(edit state: State, insider: Insider, id: Str, until: Moment, now: Moment) {
+  claim state.is_refreshed(old state, insider.team, now)
+
   // In an occurrence, any time before the next one will do. Nothing else about the window changes,
   // and no class is touched.
   claim if (old state).windows.row((insider.team, id)) is some(was)
