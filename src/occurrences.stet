@@ -92,7 +92,6 @@ fn announce_end(edit state: State, id: WindowId, window: Window, now: Moment) {
 fn refresh_classes(edit state: State, id: WindowId, names: [Text], now: Moment) {
   claim state.is_refreshed(old state, id.0, now)
   claim identical(state.windows, (old state).windows)
-
   claim if names.is_empty() { identical(state.events, (old state).events) }
   claim every name: Text {
     if names.has(name) {
@@ -126,7 +125,7 @@ pub fn cover(edit state: State, id: WindowId, window: Window, names: [Text], now
     }
   }
 
-  // An added or dropped class is closed just if some window now covers it.
+  // An added or dropped class counts as in a window just if one now covers it.
   claim every name: Text {
     if succeeds and names.has(name) != window.classes.has(name) {
       state.classes.row((id.0, name))?.is_in_window == some(state.has_window_on((id.0, name), now))

@@ -184,8 +184,7 @@ fn change_window(
 fn apply(edit state: State, insider: Insider, id: Str, new: Changes, now: Moment) -> Need {
   claim state.is_refreshed(old state, insider.team, now)
 
-  // The window gets all that was asked for, and unless its timer is due, nothing else changes in
-  // it.
+  // Unless its timer is due, the window changes in just the ways that were asked for.
   claim if succeeds
       and (old state).windows.row((insider.team, id)) is some(was)
       and not (was.next_change() is some(at) and at <= now) {

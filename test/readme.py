@@ -26,6 +26,7 @@ try:
         assert time.monotonic() < deadline, f"the runner didn't print the jobs: {output.read_text()}"
         time.sleep(0.05)
     assert "It's safe to begin." in output.read_text() and '"window_ended"' in output.read_text(), output.read_text()
+    assert "It's safe to touch reports." in output.read_text(), output.read_text()
     assert '"class_reopened"' in output.read_text() and '"error"' not in output.read_text(), output.read_text()
 finally:
     os.killpg(shell.pid, signal.SIGKILL)  # the server and the runner
