@@ -5,7 +5,9 @@ import multiprocessing
 import os
 import pathlib
 import socket
+import ssl
 import struct
+import subprocess
 import sys
 import threading
 import time
@@ -41,6 +43,16 @@ class LossyRunner(Runner):
         self.RequestHandlerClass = KeepAliveHandler
         self.began, self.puts, self.connections = [], [], []
 
+    def use_tls(self):
+        """Returns the file of a certificate that the server has to trust."""
+        command = "openssl req -x509 -nodes -newkey ec -pkeyopt ec_paramgen_curve:P-256 -subj /CN=runner"
+        command += " -addext subjectAltName=IP:127.0.0.1 -addext basicConstraints=critical,CA:FALSE"
+        subprocess.run(f"{command} -keyout key.pem -out runner.pem".split(), check=True, capture_output=True)
+        context = ssl.SSLContext(ssl.PROTOCOL_TLS_SERVER)
+        context.load_cert_chain("runner.pem", "key.pem")
+        self.socket = context.wrap_socket(self.socket, server_side=True, do_handshake_on_connect=False)
+        return os.path.abspath("runner.pem")
+
     def process_request(self, connection, address):
         with self.lock:
             self.connections.append(connection)
@@ -70,10 +82,14 @@ class LossyRunner(Runner):
 class Site:
     """A new server and its runner, half a second after a first job of the class `a` has ended."""
 
-    def __enter__(self):
+    def __init__(self, scheme="http"):
         self.runner = LossyRunner()
+        self.settings = {"PORT": str(service.PORT), "RUNNER_URL": f"{scheme}://127.0.0.1:{self.runner.server_port}"}
+        if scheme == "https":
+            self.settings["SSL_CERT_FILE"] = self.runner.use_tls()
+
+    def __enter__(self):
         threading.Thread(target=self.runner.serve_forever, daemon=True).start()
-        self.settings = {"PORT": str(service.PORT), "RUNNER_URL": f"http://127.0.0.1:{self.runner.server_port}"}
         self.server = service.start_server(**self.settings)
         self.team = Team("ann", ["a"])
         self.submit("first")
