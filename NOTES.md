@@ -31,6 +31,8 @@
 13. A class that's in both a window's old list and its new one is never opened by the change, even
     for an instant.
 14. A change to a window is made whole or not at all.
+15. Within the limit on late jobs (below), the end of an outage sends the runner no new work under a
+    mask, and none under a drained window, even after a crash.
 
 ## Other rules
 - Anyone may sign up, and an account may be in any number of teams. Accounts that are in no team
@@ -41,8 +43,13 @@
   member. To the operator's token they answer 401, whether or not the team exists.
 - A class has to be added before it's used, so that a mask on a mistyped name is refused.
 - Running a job is a call to the runner, and a job *starts* when it gets its worker. The order is
-  that of starts, and not of arrivals at the runner. So a job whose call fails may be passed there,
-  and one that starts just before a mask may arrive some seconds into it.
+  that of starts, and not of arrivals at the runner. So a job whose call fails may be passed there.
+- The limit on late jobs: a `PUT` that began before a mask may leave the server's machine up to 10
+  seconds into it, or 20 over https. That's 5 to connect, 10 for TLS, and 5 to resend lost packets,
+  which may begin again whenever more of the job is acknowledged. A crash doesn't lengthen it. The
+  server can't take back what has left, so any time on the way adds to this. Under a drained window,
+  only a `PUT` that's still on its way 30 seconds after its call failed, or the server died, can
+  arrive.
 - A key belongs to one class of one team. It's "first submitted" when it begins its present wait, so
   a replacement keeps that place, and a key that comes back after its job has started goes last.
 - No job passes one whose key is still running. The rest of that class waits too.

@@ -1,7 +1,6 @@
 // A service where teams submit background jobs in classes, and mask those classes for maintenance.
 // NOTES.md lists what must always hold, and `State.rules` in state.stet enforces it.
 
-import client
 import cores
 import settings
 import system
@@ -82,7 +81,7 @@ pub fn main() {
 
   with saved_state.Store = database.open() {
     cores.each(config.core_count(port), _ => {
-      with settings.Given = settings.give(pool), Http = client.new_pool() {
+      with settings.Given = settings.give(pool) {
         http.serve(
           host,
           port,

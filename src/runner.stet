@@ -51,7 +51,13 @@ pub fn Runner.run(self, key: KeyId, job: Job) -> Outcome {
     merged: job.merged,
   }
 
-  call = web.Request { method: "PUT", body: :json(json.encode(order)), max_body: max_report_bytes }
+  call = web.Request {
+    method: "PUT",
+    body: :json(json.encode(order)),
+    effect: :once,  // It mustn't be sent again without another look at the masks.
+    max_body: max_report_bytes,
+  }
+
   outcome_of(@api.send(path_of(job), call))
 }
 

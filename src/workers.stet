@@ -2,6 +2,7 @@
 //
 // The change that starts a job also adds it to a saved queue, which keeps calling the runner, even
 // after a crash, until that says how the job ended.
+import client
 import json { Json }
 import settings
 import tasks
@@ -14,6 +15,7 @@ import ./line
 import ./occurrences
 import ./runner { Runner }
 import ./state { database, EventKind, Job, KeyId, Outcome, State }
+import ./timely_net { TimelyNet }
 import ./turns { Turn, Turns, WorkerCount }
 
 pub data Workers { count: WorkerCount, runner: Runner }
@@ -71,7 +73,9 @@ fn run_assignments() {
     try_timeout: runner.call_timeout + 10s,
   }
 
-  Assignments {}.run(database, :exact, call_runner, save_outcome, options)
+  with Net = TimelyNet {}, Http = client.new_pool() {
+    Assignments {}.run(database, :exact, call_runner, save_outcome, options)
+  }
 }
 
 // Returns none if the job has to be held.
