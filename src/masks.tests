@@ -1,5 +1,5 @@
 import server/scenarios { kill, move_clock, start, wait }
-import ./scene { TestTeam, new_team, with_server }
+import ./scene { TestTeam, new_team, refusal, with_server }
 
 with scenarios
 
@@ -89,6 +89,20 @@ test "a class has at most 100 masks, besides an urgent one" {
     expect team.post("/classes/backup/masks", `{}`).status() == 201
     expect is_masked(team)
     expect team.post("/classes/backup/masks", `{}`).status() == 409
+  })
+}
+
+test "a mask can be prolonged on a class that's at its limit" {
+  with_class(team => {
+    for _ in 0..100 {
+      expect team.post("/classes/backup/masks", `{"from":"2030-01-01T00:00:00Z"}`).status() == 201
+    }
+
+    expect team.send_mask("backup", from: none, until: 1m).status() == 201
+    expect refusal(team.send_mask("backup", from: none, until: 1h)) == (409, "too_many_masks")
+    expect team.post("/classes/backup/masks", `{}`).status() == 201
+    expect team.get("/classes/backup").int_at("masks.size") == 102
+    expect refusal(team.post("/classes/backup/masks", `{}`)) == (409, "too_many_masks")
   })
 }
 

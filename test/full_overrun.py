@@ -1,0 +1,34 @@
+#!/usr/bin/env python3
+"""Prolongs a mask that's about to end, on a server that another team has filled."""
+import sys
+
+sys.dont_write_bytecode = True
+from filling import Platform, Team, at_once, fill, in_seconds, wait_until
+from service import call
+
+LEAD = 25  # seconds, in which to finish filling the server
+
+
+def submit(number):
+    return other.send("POST", "/backlog/jobs", {"key": str(number), "input": "x" * 8000})
+
+
+with Platform("96M") as platform:
+    team = Team("ann", ["a"])
+    other = Team("bo", ["backlog"], keys=20)
+    other.mask("backlog")
+    at_once(submit, range(4500))
+    team.mask("a", {"until": in_seconds(LEAD)})
+    team.call("POST", "/a/jobs", 202, {"key": "x"})
+    fill(lambda number: submit(number + 4500))
+
+    prolonged = team.mask("a")
+    assert len(team.show("a")["masks"]) == 2
+    wait_until(lambda: len(team.show("a")["masks"]) == 1, "the first mask ended")
+    platform.restart("96M")
+    events = call("GET", f"{team.path}/events?after=0", team.session, 200)["items"]
+    assert [event["kind"] for event in events] == ["class_masked"]
+    assert team.show("a")["waiting"] == 1 and not platform.began
+
+    team.lift(prolonged)
+    wait_until(lambda: platform.began == ["x"], "x ran")
