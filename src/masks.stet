@@ -67,6 +67,11 @@ fn check_new_mask(class: Class, mask: Mask, now: Moment) -> Need {
     succeeds and result is :urgent
   }
 
+  // Any class can be kept masked until a lift, unless it already is.
+  claim if holds_until_lifted(mask, now) {
+    (succeeds and result is :urgent) or any other in class.masks { holds_until_lifted(other, now) }
+  }
+
   // No class has two masks in effect that took the room that's kept back.
   claim if succeeds and result is not :new_data {
     mask.from <= now and every other in class.masks {
@@ -81,6 +86,11 @@ fn check_new_mask(class: Class, mask: Mask, now: Moment) -> Need {
   }
 
   :new_data
+}
+
+// Whether the mask covers its class from `now` until it's lifted.
+spec fn holds_until_lifted(mask: Mask, now: Moment) -> Bool {
+  (mask.has_begun or mask.from <= now) and mask.until is none
 }
 
 pub fn check_times(noun: Literal, from: Moment, until: Moment?, now: Moment) {

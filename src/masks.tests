@@ -145,3 +145,19 @@ test "whatever masks a class has, any can be lifted, and it can be masked at onc
     expect team.get("/classes/backup").int_at("masks.size") <= 101
   })
 }
+
+test "whatever masks a class has, it can be kept masked until a lift" {
+  set_time_limit(5m)
+  with_class(team => {
+    from = each(Start.all)
+    _ = team.mask("backup", delay(from), each(none, some((delay(from) else 0s) + 61m)))
+    if each(false, true) { _ = team.window(["backup"], until: 30m) }
+    wait(each(1s, 15s))
+    while team.send_mask("backup", from: 100h, until: none).status() == 201 {}
+
+    _ = team.post("/classes/backup/masks", `{}`)
+    asked = team.last_event()
+    wait(2h)
+    expect is_masked(team) and not team.event_kinds(after: asked).has("class_reopened")
+  })
+}
