@@ -33,6 +33,8 @@
 14. A change to a window is made whole or not at all.
 15. Within the limit on late jobs (below), the end of an outage sends the runner no new work under a
     mask, and none under a drained window, even after a crash.
+16. However full memory is, and whatever masks a class has, its team can keep it masked from now
+    until a lift.
 
 ## Other rules
 - Anyone may sign up, and an account may be in any number of teams. Accounts that are in no team
@@ -67,6 +69,7 @@
 - When a window's classes change, the added ones give their events before the dropped ones. If it
   drops the last class that it was waiting for, it has drained.
 - A mask that's set at once on a class that only a window covers is urgent.
+- A mask that isn't urgent is refused once its class has 100, counting any urgent ones.
 - If there's no room to store the reply to a lift, an urgent mask or a change to a window that adds
   no class, or its sender has used 100,000 idempotency keys that day, it's done without its key. A
   retry is then taken as a new request.

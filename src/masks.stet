@@ -72,20 +72,29 @@ fn check_new_mask(class: Class, mask: Mask, now: Moment) -> Need {
     (succeeds and result is :urgent) or any other in class.masks { holds_until_lifted(other, now) }
   }
 
-  // No class has two masks in effect that took the room that's kept back.
+  // At most two of a class's masks took the room that's kept back: the first to be in effect, and
+  // the first of those that has no end.
   claim if succeeds and result is not :new_data {
     mask.from <= now and every other in class.masks {
-      (not other.has_begun and now < other.from) or (other.until is some(end) and end <= now)
+      (not other.has_begun and now < other.from)
+        or (other.until is some(end) and (end <= now or mask.until is none))
     }
   }
 
   check_times("mask", mask.from, mask.until, now)
-  if holds(mask, now) and not class.masks.any(other => holds(other, now)) { return :urgent }
+  if is_urgent(class, mask, now) { return :urgent }
   if class.masks.size >= max_masks {
     fail error.conflict("The class has too many masks.", code: "too_many_masks")
   }
 
   :new_data
+}
+
+// Whether the mask closes a class that no mask holds, or is the first to hold it until a lift.
+fn is_urgent(class: Class, mask: Mask, now: Moment) -> Bool {
+  holds(mask, now) and class.masks.all(other => {
+    not holds(other, now) or (mask.until is none and other.until is not none)
+  })
 }
 
 // Whether the mask covers its class from `now` until it's lifted.

@@ -1,5 +1,5 @@
 import server/scenarios { kill, move_clock, start, wait }
-import ./scene { TestTeam, new_team, refusal, with_server }
+import ./scene { TestTeam, new_team, refusal, server_time, with_server }
 
 with scenarios
 
@@ -82,7 +82,7 @@ test "a window has to end in the future, after it begins" {
   })
 }
 
-test "a class has at most 100 masks, besides an urgent one" {
+test "a class has at most 100 masks, besides urgent ones" {
   with_class(team => {
     for _ in 0..100 { _ = team.mask("backup", from: 1h) }
     expect team.send_mask("backup", from: 1h, until: none).status() == 409
@@ -117,6 +117,11 @@ table delay(start: Start) -> Duration? {
   :much_later  => some(100h)
 }
 
+fn is_masked_until_lifted(team: TestTeam) -> Bool {
+  shown = json.decode<List<MaskView>>(team.get("/classes/backup").json_at("masks"))
+  shown.any(mask => mask.from <= server_time() and mask.until is none)
+}
+
 test "whatever masks a class has, any can be lifted, and it can be masked at once if it's open" (
   steps: Steps,
 ) {
@@ -129,7 +134,8 @@ test "whatever masks a class has, any can be lifted, and it can be masked at onc
       match step {
         :set(from, lasts_briefly) => {
           length = if lasts_briefly and from is not :much_later { some(20s) } else { none }
-          is_urgent = not is_masked(team) and from is :at_once | :in_the_past
+          prolongs = length is none and not is_masked_until_lifted(team)
+          is_urgent = (not is_masked(team) or prolongs) and from is :at_once | :in_the_past
           status = team.send_mask("backup", delay(from), length).status()
           expect status == if is_urgent or count < 100 { 201 } else { 409 }
           if is_urgent { expect is_masked(team) }
@@ -142,7 +148,7 @@ test "whatever masks a class has, any can be lifted, and it can be masked at onc
       }
     }
 
-    expect team.get("/classes/backup").int_at("masks.size") <= 101
+    expect team.get("/classes/backup").int_at("masks.size") <= 102
   })
 }
 

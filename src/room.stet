@@ -7,8 +7,8 @@ import error
 import runtime
 import ./state { database }
 
-// For a mask that begins at once, and for the class's entries in the indexes.
-const bytes_per_class = 512
+// For two urgent masks, and for the class's entries in the indexes.
+const bytes_per_class = 640
 
 // For the events that a team keeps however full memory is.
 const bytes_per_team = 65_536

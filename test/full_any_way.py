@@ -2,8 +2,8 @@
 """Fills a small server with every kind of write, in a drawn order, and then works it hard.
 
 Whatever filled it, and however much of the following has gone before, each open class can be masked
-at once, each mask can be lifted or canceled, scheduled masks begin and end, and each job runs.
-SEED draws another order.
+at once and then kept masked, each mask can be lifted or canceled, scheduled masks begin and end, and
+each job runs. SEED draws another order.
 """
 import os
 import random
@@ -58,10 +58,12 @@ with Platform("1G") as platform:  # A small server has no room to hash passwords
     assert writes["large jobs"](10**7)[1]["error"] == "memory"
 
     # Each round leaves events and stored replies, and together they're far more than the reserve.
-    for _ in range(12):
+    for round_number in range(12):
         places = [(team, name) for team in teams for name in OPEN]
         draw.shuffle(places)
         masks = at_once(lambda place: (place[0], place[0].mask(place[1], {"until": in_seconds(3600)})), places)
+        if round_number % 6 == 5:
+            masks += at_once(lambda place: (place[0], place[0].mask(place[1])), places)
         at_once(lambda pair: pair[0].lift(pair[1]), masks)
 
     wait_until(lambda: not any(team.show("timed")["masks"] for team in teams), "the timed masks ended")
