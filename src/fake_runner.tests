@@ -3,6 +3,7 @@ import json
 import server/scenarios { FakeResponse, PeerRequest, Peers }
 
 pub const job_time = 10s
+pub const long_job_time = 9m
 
 pub data FakeJob {
   id: Text,
@@ -16,8 +17,8 @@ pub data FakeJob {
   is_reported: Bool = false,
 }
 
-// `jobs` are in the order in which they began. Each takes `job_time`, and fails if its input is
-// "bad". The call stays open until the job ends, unless `answers_early` is set.
+// `jobs` are in the order in which they began. Each takes `job_time`, unless its input is "long",
+// and fails if that's "bad". The call stays open until the job ends, unless `answers_early` is set.
 pub shared type FakeRunner { pub jobs: List<FakeJob> = [], pub answers_early: Bool = false }
 
 pub FakeRunner is Peers {
@@ -38,7 +39,8 @@ pub FakeRunner is Peers {
     }
 
     edit job = @jobs.first_where(job => job.id == id) else return FakeResponse { status: 404 }
-    time_left = max(job.began + job_time - Clock.monotonic(), 0s)
+    length = if job.input == "long" { long_job_time } else { job_time }
+    time_left = max(job.began + length - Clock.monotonic(), 0s)
     if @answers_early and time_left > 0s { return FakeResponse { status: 202 } }
 
     job.is_reported = true

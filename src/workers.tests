@@ -1,6 +1,6 @@
 import server/scenarios { Peers, heal_network, kill, set_peer, start, wait }
-import ./fake_runner { FakeRunner, summary }
-import ./scene { TestTeam, cut_off_runner, new_team, with_server }
+import ./fake_runner { FakeRunner, long_job_time, summary }
+import ./scene { TestTeam, cut_off_runner, new_team, with_server, with_workers }
 
 // The server has eight workers, so a team gets two.
 with scenarios, Peers = FakeRunner {}
@@ -199,5 +199,31 @@ test "a job isn't held while a call may still bring it to the runner" {
     wait(2m)
     expect summary(Peers.jobs) == ["orders="]
     expect team.event_kinds(after: 0) == ["job_started", "class_masked", "job_succeeded"]
+  })
+}
+
+// ## Fewer workers
+
+test "after a restart with fewer workers, a window drains while long jobs keep theirs" {
+  with_workers(32, () => {
+    (team, other) = (new_team("ann"), new_team("bo"))
+    for name in ["long", "short"] { team.add_class(name) }
+    other.add_class("new")
+    for i in 0..4 { _ = team.submit("long", "{i}", "long") }
+    _ = team.submit("short", "x")
+    wait(5s)
+    window = team.window(["short"])
+    expect team.progress(window) == ("draining", 1)
+
+    last = team.last_event()
+    kill()
+    start(["WORKERS=4"])
+    _ = other.submit("new", "y")
+    wait(70s)
+    expect team.event_kinds(after: last) == ["job_succeeded", "window_drained"]
+    expect team.get("/classes/long").int_at("running") == 4 and other.waiting("new") == ["y=+0"]
+
+    wait(long_job_time)
+    expect other.get("/classes/new").int_at("succeeded") == 1
   })
 }
