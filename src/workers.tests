@@ -227,3 +227,32 @@ test "after a restart with fewer workers, a window drains while long jobs keep t
     expect other.get("/classes/new").int_at("succeeded") == 1
   })
 }
+
+test "however few workers a restart leaves, ends are recorded, and no job starts past the limits" {
+  set_time_limit(5m)
+  (workers, long_jobs) = (each(1, 4, 13, 40), each(1, 3, 20))
+  with_workers(512, () => {
+    teams = ["ann", "bo", "cy"].map(new_team)
+    for team in teams {
+      for name in ["long", "short", "new"] { team.add_class(name) }
+      for i in 0..long_jobs { _ = team.submit("long", "{i}", "long") }
+      _ = team.submit("short", "x")
+    }
+
+    wait(1s)
+    window = teams[0].window(["short"])
+    _ = teams[1].mask("long")
+    if each(false, true) { kill() }
+    start(["WORKERS={workers}"])
+    _ = teams[2].submit("new", "y")
+    wait(1m)
+    expect teams[0].progress(window) == ("drained", 0)
+    for team in teams {
+      expect team.get("/classes/short").int_at("succeeded") == 1
+      expect team.get("/classes/long").int_at("running") == long_jobs
+    }
+
+    has_room = 3 * long_jobs < workers and 4 * long_jobs < workers
+    expect teams[2].waiting("new").is_empty() == has_room
+  })
+}
