@@ -35,6 +35,8 @@
     mask, and none under a drained window, even after a crash.
 16. However full memory is, and whatever masks a class has, its team can keep it masked from now
     until a lift.
+17. While the runner answers, a window whose jobs have ended drains, whatever the jobs of other
+    classes are doing.
 
 ## Other rules
 - Anyone may sign up, and an account may be in any number of teams. Accounts that are in no team

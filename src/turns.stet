@@ -3,7 +3,9 @@
 import ./line
 import ./state { ClassId, KeyId, State }
 
-pub type WorkerCount = Int where 1 <= it <= 512
+pub const max_workers = 512
+
+pub type WorkerCount = Int where 1 <= it <= max_workers
 
 // `last_teams` has the team that took the latest turn, among those with each number of workers.
 // With one for them all, a team that has fewer would keep sending the round back to the same place.

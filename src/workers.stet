@@ -16,11 +16,11 @@ import ./occurrences
 import ./runner { Runner }
 import ./state { database, EventKind, Job, KeyId, Outcome, State }
 import ./timely_net { TimelyNet }
-import ./turns { Turn, Turns, WorkerCount }
+import ./turns { max_workers, Turn, Turns, WorkerCount }
 
 pub data Workers { count: WorkerCount, runner: Runner }
 
-pub fn configured_count() -> WorkerCount { settings.int("WORKERS", 1, 512) else 32 }
+pub fn configured_count() -> WorkerCount { settings.int("WORKERS", 1, max_workers) else 32 }
 
 // Names a running job.
 data Assignment { team: Text, class: Text, key: Text }
@@ -64,12 +64,13 @@ fn assign_one(edit state: State, edit tx: Tx, turns: Turns) -> Turn? {
 }
 
 fn run_assignments() {
-  count = settings.Given<Workers>.get().count
+  // Each job that has a worker needs its own call, and after a restart there may be more of those
+  // than WORKERS.
   options = jobs.Options {
     waits: jobs.doubling(1s, 1m),
     give_up: :not_ever,
-    max_concurrent: count,
-    max_concurrent_per_owner: count,
+    max_concurrent: max_workers,
+    max_concurrent_per_owner: max_workers,
     try_timeout: runner.call_timeout + 10s,
   }
 
