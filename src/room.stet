@@ -61,8 +61,13 @@ pub fn Room.admit(self, need: Need) {
 }
 
 // Once 87% of the limit is in use, counting what requests hold, the runtime stops even urgent ones.
-pub fn can_hold_listener() -> Bool {
+pub fn can_hold_listener() -> Bool { is_use_under(80) }
+
+// From about 60%, the library's queue begins only a few calls at a time.
+pub fn can_hold_every_call() -> Bool { is_use_under(50) }
+
+fn is_use_under(percent: Int) -> Bool {
   (some(limit), some(in_use)) =
     (runtime.read(:memory_limit), runtime.read(:memory)) else return true
-  in_use * 100 / limit < 80
+  in_use * 100 / limit < percent
 }

@@ -1,8 +1,10 @@
 // The platform's runner, which is the service that does the work. README.md has its protocol.
 import error
 import json { Json, RawJson }
+import tasks
 import web
 import server/jobs
+import ./crowding
 import ./state { Job, KeyId, Outcome }
 
 pub const call_timeout = 10m
@@ -58,7 +60,7 @@ pub fn Runner.run(self, key: KeyId, job: Job) -> Outcome {
     max_body: max_report_bytes,
   }
 
-  outcome_of(@api.send(path_of(job), call))
+  outcome_of(@send(job, call))
 }
 
 // Like `run`, but can't set the job off. Returns none if no call will bring it to the runner.
@@ -75,15 +77,22 @@ pub fn Runner.ask_about(self, job: Job) -> Outcome? {
   }
 
   question = web.Request { max_body: max_report_bytes }
-  first = @api.send(path_of(job), question)
+  first = @send(job, question)
   if first.status() != some(404) { return outcome_of(first) }
 
   if Timer.sleep(late_call_limit) is not :woke {
     fail error.other("the wait for late calls to the runner was cut short")
   }
 
-  second = @api.send(path_of(job), question)
+  second = @send(job, question)
   if second.status() == some(404) { none } else { outcome_of(second) }
+}
+
+// Fails if the call has to give way to another job's.
+fn Runner.send(self, job: Job, call: web.Request) -> web.SendResult {
+  sent = tasks.cancel_when(() => @api.send(path_of(job), call), crowding.wait_until_turn_ends)
+  if sent is :canceled(_) and not tasks.is_canceled() { fail jobs.again_in(crowding.round) }
+  sent
 }
 
 fn path_of(job: Job) -> Url { "/jobs/{job.id}" }
