@@ -1,6 +1,6 @@
 import tasks
-import server/scenarios { power_loss, start }
-import ./scene { TestTeam, new_team, with_server }
+import server/scenarios { Reply, power_loss, start }
+import ./scene { TestTeam, new_team, refusal, with_server }
 
 with scenarios
 
@@ -91,6 +91,32 @@ test "an input is any JSON of up to 8 KiB, and is kept as it was written" {
     for (size, status) in [(0, 400), (256, 202), (257, 400)] {
       expect team.submit("reindex", "k".repeat(size)).status() == status
     }
+  })
+}
+
+fn submit_json(team: TestTeam, key: Str, input: Str) -> Reply {
+  team.post("/classes/reindex/jobs", "\{\"key\":\"{key}\",\"input\":{input}}")
+}
+
+fn nested(depth: Int) -> Text { "[".repeat(depth) + "]".repeat(depth) }
+
+test "an input may nest 60 deep, and a deeper one replaces nothing" {
+  with_server(() => {
+    team = team_that_waits("ann")
+    id = submit_json(team, "k", nested(60)).text_at("id")
+    for input in [nested(61), `{"a":[`.repeat(30) + `{}` + `]}`.repeat(30), nested(4096)] {
+      expect refusal(submit_json(team, "k", input)) == (400, "input_too_deep")
+    }
+
+    expect team.get("/classes/reindex/waiting").text_at("items.0.id") == id
+    class = team.get("/classes/reindex")
+    expect class.int_at("submitted") == 1 and class.int_at("merged") == 0
+
+    for input in [`"\"` + "[".repeat(100) + `"`, "[" + "[],".repeat(99) + "[]]"] {
+      expect submit_json(team, "k", input).status() == 202
+    }
+
+    expect submit_json(team, "k", nested(5000)).status() == 413
   })
 }
 
