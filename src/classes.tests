@@ -120,6 +120,35 @@ test "an input may nest 60 deep, and a deeper one replaces nothing" {
   })
 }
 
+// What's written around a value to make it one deeper. Most could mislead a count of brackets.
+table Layer        | opening: Str     | closing: Str {
+  array            | `[`              | `]`
+  object           | `{ "a" : `       | ` }`
+  between_siblings | `[[],{},`        | `,{},[]]`
+  after_openers    | `["[{",`         | `]`
+  after_closers    | `{"]}":`         | `}`
+  after_quote      | `["\"]]",`       | `]`
+  after_backslash  | `["\\",`         | `,"\\\"["]`
+  after_escapes    | `["\u0022é\n[",` | `]`
+}
+
+test "an input is accepted just if it's at most 60 deep, whatever it's made of" (
+  others: List<Layer>,
+) {
+  layers = others + [each(Layer.all)]
+  with_server(() => {
+    team = team_that_waits("ann")
+    var input: Text = "[]"
+    for depth in 2..=62 {
+      layer = layers[depth % layers.size]
+      input = "{layer.opening}{input}{layer.closing}"
+      if depth >= 59 {
+        expect submit_json(team, "k", input).status() == if depth <= 60 { 202 } else { 400 }
+      }
+    }
+  })
+}
+
 test "the waiting jobs come in pages" {
   with_server(() => {
     team = team_that_waits("ann")
