@@ -88,3 +88,4 @@
   its worker. A call that brings no report is made again within a minute. To clear a job that's
   stuck, the operator has the runner report it as failed. A job that failed isn't run again.
 - Removing a member revokes the team's keys that they created, since they've seen them.
+- An input's size is checked before its team and class are looked up, and its depth after.

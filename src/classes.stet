@@ -13,6 +13,7 @@ import ./state { Class, ClassId, database, Job, KeyId, State }
 const max_classes = 1000
 const max_waiting_jobs = 50_000
 const max_input_bytes = 8192
+const max_input_depth = 60
 
 pub fn add_routes(edit router: http.Router<Text>) {
   router.write("POST /teams/:team/classes", add_class)
@@ -126,8 +127,13 @@ fn submit_job(
     fail error.new(413, "An input may have {max_input_bytes} bytes.", code: "input_too_large")
   }
 
+  is_too_deep = depth_of(input) > max_input_depth
   access.write(request, caller, team, (state, tx, insider) => {
     (class_id, _) = insider.class(state, class)
+    if is_too_deep {
+      fail error.bad_request("An input may nest {max_input_depth} deep.", code: "input_too_deep")
+    }
+
     key: KeyId = (class_id.0, class_id.1, new.key)
     if not state.waiting.has(key) and state.waiting.count_under(class_id.0) >= max_waiting_jobs {
       fail error.conflict("The team has too many jobs waiting.", code: "too_many_jobs")
@@ -138,6 +144,25 @@ fn submit_job(
     receipt = Receipt { id: job.id, key: new.key, merged: job.merged }
     (if fits { :replacement } else { :new_data }, Accepted(receipt).respond())
   })
+}
+
+// How deep valid JSON nests its arrays and objects, where `[]` is one deep.
+fn depth_of(input: Str) -> Int {
+  var depth = 0, deepest = 0, is_in_string = false, is_escaped = false
+  for byte in input.bytes {
+    match byte {
+      _ if is_escaped => is_escaped = false
+      '\\' => is_escaped = true
+      '"' => is_in_string = not is_in_string
+      '[' | '{' if not is_in_string => depth += 1
+      ']' | '}' if not is_in_string => depth -= 1
+      else => {}
+    }
+
+    deepest = max(deepest, depth)
+  }
+
+  deepest
 }
 
 data JobView is Json {

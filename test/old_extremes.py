@@ -1,0 +1,49 @@
+#!/usr/bin/env python3
+"""Starts the server on data from when inputs could be of any depth, and times in any year.
+
+There Ann masked reindex until 9999-12-31T23:59:59-05:00, and submitted inputs that are 200 and 4,096
+deep. She also planned a window over backup, from 0001-01-01T00:00:00+01:00 until the same time.
+"""
+import pathlib
+import sys
+import threading
+import zipfile
+
+sys.dont_write_bytecode = True
+from filling import wait_until
+from runner import Runner
+from service import PORT, call, log_in, start_server
+
+bodies = []
+
+
+class RecordingRunner(Runner):
+    def run_once(self, job_id, body):
+        bodies.append(body.decode())
+        super().run_once(job_id, body)
+
+
+zipfile.ZipFile(pathlib.Path(__file__).parent / "fixtures/before_limits.zip").extractall()
+threading.Thread(target=RecordingRunner(PORT + 1, "secret", lambda job: None).serve_forever, daemon=True).start()
+server = start_server()
+try:
+    session = log_in("ann")
+    [team] = call("GET", "/teams", session, 200)["items"]
+
+    def as_ann(method, path, status=200, body=None):
+        return call(method, f"/teams/{team['id']}/{path}", session, status, body)
+
+    [window] = as_ann("GET", "windows")["items"]
+    assert window["state"] == "drained" and window["until"] == "+010000-01-01T04:59:59.000Z", window
+    assert as_ann("PATCH", f"windows/{window['id']}", body={"classes": ["backup"]}) == window
+
+    shown = as_ann("GET", "classes/reindex")
+    assert shown["is_masked"] and shown["waiting"] == 2 and not bodies, shown
+    as_ann("DELETE", f"classes/reindex/masks/{shown['masks'][0]['id']}", 204)
+
+    # Whether Python can read the deeper one depends on its version, but it has to end.
+    wait_until(lambda: sum(as_ann("GET", "classes/reindex")[end] for end in ["succeeded", "failed"]) == 2, "both ended")
+    for depth in [200, 4096]:
+        assert any(f'"input":{"[" * depth}{"]" * depth},' in body for body in bodies)
+finally:
+    server.kill()
