@@ -12,6 +12,9 @@ import ./state { Class, ClassId, database, Mask, State }
 
 const max_masks = 100
 
+const start_of_year_1 = Moment.from_seconds(-62_135_596_800)
+const start_of_year_10000 = Moment.from_seconds(253_402_300_800)
+
 pub fn add_routes(edit router: http.Router<Text>) {
   router.write("POST /teams/:team/classes/:class/masks", set_mask)
   router.write("DELETE /teams/:team/classes/:class/masks/:id", lift_mask)
@@ -63,12 +66,13 @@ fn check_new_mask(class: Class, mask: Mask, now: Moment) -> Need {
   // An open class can be masked at once, whatever masks it has.
   claim if not class.is_masked(now)
       and mask.from <= now
-      and not (mask.until is some(end) and end <= now) {
+      and is_readable(mask.from)
+      and not (mask.until is some(end) and (end <= now or not is_readable(end))) {
     succeeds and result is :urgent
   }
 
   // Any class can be kept masked until a lift, unless it already is.
-  claim if holds_until_lifted(mask, now) {
+  claim if holds_until_lifted(mask, now) and is_readable(mask.from) {
     (succeeds and result is :urgent) or any other in class.masks { holds_until_lifted(other, now) }
   }
 
@@ -103,13 +107,25 @@ spec fn holds_until_lifted(mask: Mask, now: Moment) -> Bool {
 }
 
 pub fn check_times(noun: Literal, from: Moment, until: Moment?, now: Moment) {
-  if until is some(end) and (end <= from or end <= now) {
+  check_year(from)
+  end = until else return
+  check_year(end)
+  if end <= from or end <= now {
     fail error.bad_request(
       "A {noun} has to end in the future, after it begins.",
       code: "bad_window",
     )
   }
 }
+
+pub fn check_year(time: Moment) {
+  if not is_readable(time) {
+    fail error.bad_request("A time has to be in the years 1 to 9999, in UTC.", code: "bad_window")
+  }
+}
+
+// Whether an ordinary date reader takes the time's year.
+pub fn is_readable(time: Moment) -> Bool { start_of_year_1 <= time < start_of_year_10000 }
 
 fn holds(mask: Mask, now: Moment) -> Bool {
   (mask.has_begun or mask.from <= now) and not (mask.until is some(until) and until <= now)

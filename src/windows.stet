@@ -213,13 +213,15 @@ fn apply(edit state: State, insider: Insider, id: Str, new: Changes, now: Moment
 fn set_end(edit state: State, insider: Insider, id: Str, until: Moment, now: Moment) {
   claim state.is_refreshed(old state, insider.team, now)
 
-  // In an occurrence, any time before the next one will do. Nothing else about the window changes,
-  // and no class is touched.
+  // In an occurrence, any time before the next one will do, in the years 1 to 9999. Nothing else
+  // about the window changes, and no class is touched.
   claim if (old state).windows.row((insider.team, id)) is some(was)
       and was.has_begun
       and not (was.until is some(end) and end <= now) {
     succeeds
-        == (now < until and not (was.repeat is some(it) and was.from + 1m * it.minutes <= until))
+        == (now < until
+          and masks.is_readable(until)
+          and not (was.repeat is some(it) and was.from + 1m * it.minutes <= until))
       and identical(state.classes, (old state).classes)
       and if succeeds {
         state.windows.row((insider.team, id)) == some(Window { ..was, until })
@@ -227,6 +229,7 @@ fn set_end(edit state: State, insider: Insider, id: Str, until: Moment, now: Mom
   }
 
   (window_id, window) = in_effect(edit state, insider, id, now)
+  masks.check_year(until)
   if until <= now { fail bad_window("A window has to end in the future.") }
   if window.repeat is some(repeat) and window.from + repeat.period() <= until {
     fail bad_window("An occurrence has to end before the next one begins.")
