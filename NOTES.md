@@ -1,10 +1,7 @@
 # Notes
 
 ## Open questions
-- **May a drained window gain a class that has a job at work?** Here it may not: the change gets 409
-  `class_at_work`. The ticket names no such refusal, but the team has been told that it's safe to
-  begin, and accepting would break rule 10. To allow it, rules 10 and 12 would have to let a window
-  go back to `draining`, and scripts would have to wait for it again.
+None.
 
 ## Rules that must always hold
 1. A key has at most one job running and at most one waiting.
