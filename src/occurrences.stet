@@ -21,6 +21,7 @@ fn follow_the_clock(edit state: State, edit tx: Tx, id: WindowId) {
 // Brings a window up to `now`, if there is one. A route calls this first, as the timer may be late.
 pub fn catch_up(edit state: State, id: WindowId, now: Moment) {
   claim state.is_refreshed(old state, id.0, now)
+  claim state.is_rescheduled(old state, id)
 
   begin_if_due(edit state, id, now)
   if state.windows.get(id) is some(window) and window.has_begun and is_over(window, now) {

@@ -582,6 +582,17 @@ spec fn drained_windows_stay_drained(before: State, after: State) -> Bool {
   }
 }
 
+// No other window has changed. This one may be gone, but keeps its classes, reason and repeat.
+pub spec fn State.is_rescheduled(self, was: State, id: WindowId) -> Bool {
+  @windows.differs_only_at(was.windows, id)
+    and if @windows.row(id) is some(window) {
+      was.windows.row(id) is some(earlier)
+        and window.classes == earlier.classes
+        and window.reason == earlier.reason
+        and window.repeat == earlier.repeat
+    }
+}
+
 // What a window's beginning or end may do to the other tables: tell its team, and bring the team's
 // classes up to `now`.
 pub spec fn State.is_refreshed(self, was: State, team: Str, now: Moment) -> Bool {

@@ -212,6 +212,7 @@ fn apply(edit state: State, insider: Insider, id: Str, new: Changes, now: Moment
 
 fn set_end(edit state: State, insider: Insider, id: Str, until: Moment, now: Moment) {
   claim state.is_refreshed(old state, insider.team, now)
+  claim state.is_rescheduled(old state, (insider.team, id))
 
   // In an occurrence, any time before the next one will do, in the years 1 to 9999. Nothing else
   // about the window changes, and no class is touched.
