@@ -47,10 +47,10 @@ None.
   that of starts, and not of arrivals at the runner. So a job whose call fails may be passed there.
 - The limit on late jobs: a `PUT` that began before a mask may leave the server's machine up to 10
   seconds into it, or 20 over https. That's 5 to connect, 10 for TLS, and 5 to resend lost packets,
-  which may begin again whenever more of the job is acknowledged. A crash doesn't lengthen it. The
-  server can't take back what has left, so any time on the way adds to this. Under a drained window,
-  only a `PUT` that's still on its way 30 seconds after its call failed, or the server died, can
-  arrive.
+  which may begin again whenever more of the job is acknowledged. It's 2.5 more after ten TLS
+  handshakes in a row have timed out. A crash doesn't lengthen it. The server can't take back what
+  has left, so any time on the way adds to this. Under a drained window, only a `PUT` that's still
+  on its way 30 seconds after its call failed, or the server died, can arrive.
 - A key belongs to one class of one team. It's "first submitted" when it begins its present wait, so
   a replacement keeps that place, and a key that comes back after its job has started goes last.
 - No job passes one whose key is still running. The rest of that class waits too.
