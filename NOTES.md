@@ -5,8 +5,10 @@ None.
 
 ## Rules that must always hold
 1. A key has at most one job running and at most one waiting.
-2. No job starts while a mask or a window covers its class. A job that started before that runs to
-   its end.
+2. No job starts while a mask or a window covers its class, though one that started before that runs
+   to its end. From when a window is said to be drained until that occurrence ends, no job of its
+   classes is at work, or reaches the runner. Within README.md's limit on late jobs, the end of an
+   outage sends the runner no new work under a mask or a drained window, even after a crash.
 3. When jobs merge, the newest input is kept, and the merged count goes up by exactly the number
    replaced.
 4. A class's waiting jobs start in the order in which their keys were first submitted.
@@ -16,23 +18,15 @@ None.
    see or change them.
 7. One team's backlog doesn't keep the other teams from the workers.
 8. Only the operator brings a team into being.
-9. Nothing that any team has stored keeps a mask from being lifted, or an open class from being
-   masked at once. However full memory is, scheduled masks begin and end, and jobs run. Windows
-   begin, drain, end and recur, and can be moved, ended, deleted, and given any list of classes that
-   adds none.
-10. From when a window is said to be drained until that occurrence ends, no job of its classes is at
-    work, or reaches the runner.
-11. A window covers all of its classes or none, and moving its end never opens one for an instant.
-12. Each occurrence of a window gives `window_began`, `window_drained` and `window_ended`, once each
+9. However full memory is, and whatever any team has stored, a team can lift a mask, mask an open
+   class at once, and keep any class masked from now until a lift, whatever masks it has. Scheduled
+   masks still begin and end, and jobs run. Windows begin, drain, end and recur, and can be moved,
+   ended, deleted, and given any list of classes that adds none.
+10. A window covers all of its classes or none, and a change to it is made whole or not at all.
+    Neither moving its end nor changing its list opens a class that it keeps, even for an instant.
+11. Each occurrence of a window gives `window_began`, `window_drained` and `window_ended`, once each
     and in that order. There's no `window_drained` if it ends first.
-13. A class that's in both a window's old list and its new one is never opened by the change, even
-    for an instant.
-14. A change to a window is made whole or not at all.
-15. Within the limit on late jobs (below), the end of an outage sends the runner no new work under a
-    mask, and none under a drained window, even after a crash.
-16. However full memory is, and whatever masks a class has, its team can keep it masked from now
-    until a lift.
-17. While the runner answers, a window whose jobs have ended drains, whatever the jobs of other
+12. While the runner answers, a window whose jobs have ended drains, whatever the jobs of other
     classes are doing.
 
 ## Other rules
@@ -45,12 +39,6 @@ None.
 - A class has to be added before it's used, so that a mask on a mistyped name is refused.
 - Running a job is a call to the runner, and a job *starts* when it gets its worker. The order is
   that of starts, and not of arrivals at the runner. So a job whose call fails may be passed there.
-- The limit on late jobs: a `PUT` that began before a mask may leave the server's machine up to 10
-  seconds into it, or 20 over https. That's 5 to connect, 10 for TLS, and 5 to resend lost packets,
-  which may begin again whenever more of the job is acknowledged. It's 2.5 more after ten TLS
-  handshakes in a row have timed out. A crash doesn't lengthen it. The server can't take back what
-  has left, so any time on the way adds to this. Under a drained window, only a `PUT` that's still
-  on its way 30 seconds after its call failed, or the server died, can arrive.
 - A key belongs to one class of one team. It's "first submitted" when it begins its present wait, so
   a replacement keeps that place, and a key that comes back after its job has started goes last.
 - No job passes one whose key is still running. The rest of that class waits too.
