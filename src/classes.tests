@@ -1,6 +1,6 @@
 import tasks
 import server/scenarios { Reply, power_loss, start }
-import ./scene { TestTeam, new_team, refusal, with_server }
+import ./scene { TestTeam, new_team, refusal, sign_up, with_server }
 
 with scenarios
 
@@ -21,6 +21,16 @@ test "a class is added once, under a plain name, before it's used" {
     expect team.post("/classes", `{"name":"Re/index"}`).status() == 400
     expect team.get("/classes").text_at("items.0.name") == "reindex"
     expect team.submit("reindex", "orders").status() == 202
+  })
+}
+
+test "a class's name has at most 64 letters" {
+  with_server(() => {
+    team = new_team("ann")
+    for (letters, status) in [(64, 201), (65, 400)] {
+      body = json.object().put("name", "a".repeat(letters)).finish()
+      expect team.post("/classes", body).status() == status
+    }
   })
 }
 
@@ -120,6 +130,19 @@ test "an input may nest 60 deep, and a deeper one replaces nothing" {
   })
 }
 
+test "an input's size is checked before its team and class are looked up, and its depth after" {
+  with_server(() => {
+    team = team_that_waits("ann")
+    outsider = TestTeam { client: sign_up("bo"), path: team.path }
+    for (sender, class) in [(team, "nope"), (outsider, "reindex")] {
+      // The quotes bring it to 8,193 bytes.
+      expect refusal(sender.submit(class, "k", "x".repeat(8191))) == (413, "input_too_large")
+      too_deep = "\{\"key\":\"k\",\"input\":{nested(61)}}"
+      expect sender.post("/classes/{class}/jobs", too_deep).status() == 404
+    }
+  })
+}
+
 // What's written around a value to make it one deeper. Most could mislead a count of brackets.
 table Layer        | opening: Str     | closing: Str {
   array            | `[`              | `]`
@@ -156,6 +179,20 @@ test "the waiting jobs come in pages" {
     next = team.get("/classes/reindex/waiting?limit=2").text_at("next")
     last_page = team.get("/classes/reindex/waiting?from={next}")
     expect last_page.text_at("items.0.key") == "b" and last_page.json_at("next") == "null"
+  })
+}
+
+test "a `from` that was never given out gets the first page, and `limit` is 1 to 200" {
+  with_server(() => {
+    team = team_that_waits("ann")
+    for key in ["p", "q", "r"] { _ = team.submit("reindex", key) }
+    page = team.get("/classes/reindex/waiting?from=zzz")
+    expect List.filled_by(page.int_at("items.size"), i => page.text_at("items.{i}.key"))
+      == ["p", "q", "r"]
+
+    for (limit, status) in [(0, 400), (1, 200), (200, 200), (201, 400)] {
+      expect team.get("/classes/reindex/waiting?limit={limit}").status() == status
+    }
   })
 }
 

@@ -106,6 +106,19 @@ test "a mask can be prolonged on a class that's at its limit" {
   })
 }
 
+test "a mask is urgent on a class that only a window covers" {
+  with_class(team => {
+    _ = team.window(["backup"])
+    for _ in 0..100 {
+      expect team.post("/classes/backup/masks", `{"from":"2030-01-01T00:00:00Z"}`).status() == 201
+    }
+
+    expect team.send_mask("backup", from: none, until: 1h).status() == 201
+    expect refusal(team.send_mask("backup", from: none, until: 1h)) == (409, "too_many_masks")
+    expect team.get("/classes/backup").int_at("masks.size") == 101
+  })
+}
+
 type Start = at_once | in_the_past | soon | much_later
 type Step = set(Start, lasts_briefly: Bool) | lift(Size) | let_time_pass
 type Steps = List<Step> where it.size <= 12

@@ -47,6 +47,16 @@ test "founding a team takes a name and an account" {
   })
 }
 
+test "a team's name has at most 80 characters" {
+  with_server(() => {
+    _ = sign_up("ann")
+    for (chars, status) in [(80, 201), (81, 400)] {
+      body = json.object().put("name", "é".repeat(chars)).put("member", "ann").finish()
+      expect operator().post("/teams", body).status() == status
+    }
+  })
+}
+
 test "a retry founds no second team, even across a crash, and an account may have over 20" {
   with_server(() => {
     ann = sign_up("ann")

@@ -328,3 +328,27 @@ test "a change that's refused leaves a window as it was, and one that isn't is m
     expect team.get(later).json_at("classes") == `["backup"]`
   })
 }
+
+test "a change's `until` is checked before its classes are looked up" {
+  with_three_classes(team => {
+    window = team.window(["backup"])
+    was = team.get(window)
+    changes = `{"classes":["nope"],"until":"2020-01-01T00:00:00Z"}`
+    expect refusal(team.client.patch("{team.path}{window}", changes)) == (400, "bad_window")
+    expect team.get(window).body == was.body
+  })
+}
+
+test "a retry of a change gets its first reply, though the window is gone" {
+  with_three_classes(team => {
+    window = team.window(["backup"])
+    careful = TestTeam { ..team, client: team.client.with_header("idempotency-key", "k") }
+    first = careful.cover(window, ["backup"])
+    expect first.status() == 200 and first.text_at("state") == "drained"
+
+    expect team.delete(window).status() == 204
+    again = careful.cover(window, ["backup"])
+    expect again.status() == 200 and again.body == first.body
+    expect team.get(window).status() == 404
+  })
+}
