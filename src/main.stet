@@ -1,5 +1,5 @@
 // A service where teams submit background jobs in classes, and mask those classes for maintenance.
-// NOTES.md lists what must always hold, and `State.rules` in state.stet enforces it.
+// NOTES.md lists what must always hold, and `State.rules` in rules.stet enforces it.
 
 import cores
 import settings
