@@ -8,13 +8,13 @@ import sys
 
 sys.dont_write_bytecode = True
 sys.path.insert(0, str(pathlib.Path(__file__).resolve().parent.parent / "test"))
-from filling import Platform, Team, at_once, wait_until
+from service import Platform, Team, at_once, wait_until
 
 NAME = "x" * 64
 
-with Platform("1G") as platform:  # A small server has no room to hash passwords.
+with Platform(STET_MEMORY="1G") as platform:  # A small server has no room to hash passwords.
     teams = [Team(f"ann{number}", [NAME]) for number in range(40)]
-    platform.restart("64M")
+    platform.restart(STET_MEMORY="64M")
 
     def is_accepted(number):
         return teams[number % len(teams)].send("POST", f"/{NAME}/jobs", {"key": f"{number:0256}"})[0] == 202
@@ -24,7 +24,7 @@ with Platform("1G") as platform:  # A small server has no room to hash passwords
     for first in range(0, 60_000, 200):
         wait_until(lambda: is_accepted(first), "an idle server accepted a job")
         total += 1 + sum(at_once(is_accepted, range(first + 1, first + 200)))
-        wait_until(lambda: len(platform.began) == total, "the jobs ran")
+        wait_until(lambda: len(platform.runner.began) == total, "the jobs ran")
 
     # Some are refused in the moment before the events give way.
     assert total > 57_000, f"only {total} of 60,000 jobs were accepted"

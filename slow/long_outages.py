@@ -9,45 +9,47 @@ import time
 
 sys.dont_write_bytecode = True
 sys.path.insert(0, str(pathlib.Path(__file__).resolve().parent.parent / "test"))
-from lossy import Site, side_by_side
+from lossy import LossyPlatform, side_by_side
 
 
 def mask_during_outage(seconds):
-    with Site() as site:
+    with LossyPlatform() as platform:
         began = time.monotonic()
-        site.runner.lose_packets()
-        site.submit("x")
-        site.wait_till(began + 20)
-        mask = site.team.mask("a")
-        site.wait_till(began + seconds)
-        site.runner.heal()
+        platform.runner.lose_packets()
+        platform.submit("x")
+        platform.wait_till(began + 20)
+        mask = platform.team.mask("a")
+        platform.wait_till(began + seconds)
+        platform.runner.heal()
 
-        is_held = site.is_x_held()
-        site.wait_till(began + seconds + 125)  # Linux waits up to two minutes before it sends again.
-        assert not site.runner.has_put_since(began), f"x came {site.runner.puts[-1] - began - 20:.0f} s into the mask"
+        is_held = platform.is_x_held()
+        platform.wait_till(began + seconds + 125)  # Linux waits up to two minutes before it sends again.
+        late = platform.runner.puts[-1] - began - 20
+        assert not platform.runner.has_put_since(began), f"x came {late:.0f} s into the mask"
         assert is_held
-        site.team.lift(mask)
-        site.expect_x_to_run_once()
+        platform.team.lift(mask)
+        platform.expect_x_to_run_once()
 
 
 def crash_during_outage():
-    with Site() as site:
+    with LossyPlatform() as platform:
         began = time.monotonic()
-        site.runner.lose_packets(on_new_connections=False)
-        site.submit("x")
-        site.wait_till(began + 2)
-        window = site.team.plan(["a"])
-        site.crash()
+        platform.runner.lose_packets(on_new_connections=False)
+        platform.submit("x")
+        platform.wait_till(began + 2)
+        window = platform.team.plan(["a"])
+        platform.restart()
 
-        site.wait_for("window_drained")
+        platform.wait_for("window_drained")
         drained = time.monotonic()
-        assert site.is_x_held() == ("x" not in site.runner.began)
-        site.wait_till(began + 45)
-        site.runner.heal()
-        site.wait_till(began + 45 + 90)
-        assert not site.runner.has_put_since(drained), f"x came {site.runner.puts[-1] - drained:.0f} s after the drain"
-        site.team.windows("DELETE", window, 204)
-        site.expect_x_to_run_once()
+        assert platform.is_x_held() == ("x" not in platform.runner.began)
+        platform.wait_till(began + 45)
+        platform.runner.heal()
+        platform.wait_till(began + 45 + 90)
+        late = platform.runner.puts[-1] - drained
+        assert not platform.runner.has_put_since(drained), f"x came {late:.0f} s after the drain"
+        platform.team.windows("DELETE", window, 204)
+        platform.expect_x_to_run_once()
 
 
 side_by_side([(mask_during_outage, 60), (mask_during_outage, 180), (crash_during_outage,)])

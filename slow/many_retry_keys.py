@@ -8,9 +8,10 @@ import sys
 
 sys.dont_write_bytecode = True
 sys.path.insert(0, str(pathlib.Path(__file__).resolve().parent.parent / "test"))
-from filling import LATER, Platform, Team, at_once
+from filling import LATER
+from service import Platform, Team, at_once
 
-with Platform("1G"):
+with Platform(STET_MEMORY="1G"):
     team = Team("ann", ["backlog", "open"])
     mask = team.mask("backlog")
     team.sends_retry_keys = True

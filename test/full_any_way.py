@@ -10,8 +10,8 @@ import random
 import sys
 
 sys.dont_write_bytecode = True
-from filling import LATER, Platform, Team, at_once, fill, in_seconds, wait_until
-from service import OPERATOR_TOKEN, send
+from filling import LATER, fill
+from service import OPERATOR_TOKEN, Platform, Team, at_once, in_seconds, send, wait_until
 
 MEMORY = "64M"
 SHARE = 1000  # how many of each kind of write come before any kind may fill the rest
@@ -25,12 +25,12 @@ def job(number, size):
     return {"key": f"{number:0256}", "input": "x" * size}
 
 
-with Platform("1G") as platform:  # A small server has no room to hash passwords.
+with Platform(STET_MEMORY="1G") as platform:  # A small server has no room to hash passwords.
     teams = [Team(f"ann{number}", [*CLASSES, "timed", "masked"], keys=4) for number in range(4)]
     held_back = [(team, team.mask(FULL)) for team in teams]
     held_back += [(team, team.mask("masked")) for team in teams]
     to_cancel = [(team, team.mask(OPEN[0], LATER)) for team in teams]
-    platform.restart(MEMORY)
+    platform.restart(STET_MEMORY=MEMORY)
 
     def post(number, path, body):
         status, reply = teams[number % 4].send("POST", path, body)
@@ -67,10 +67,10 @@ with Platform("1G") as platform:  # A small server has no room to hash passwords
         at_once(lambda pair: pair[0].lift(pair[1]), masks)
 
     wait_until(lambda: not any(team.show("timed")["masks"] for team in teams), "the timed masks ended")
-    platform.restart(MEMORY)
+    platform.restart(STET_MEMORY=MEMORY)
     waiting = sum(team.show(FULL)["waiting"] for team in teams)
     for team, mask in to_cancel + held_back:
         team.lift(mask)
     wait_until(lambda: sum(team.show(FULL)["succeeded"] for team in teams) == waiting, "all jobs ran")
-    assert len(platform.began) == waiting
+    assert len(platform.runner.began) == waiting
     assert all(writes["large jobs"](n)[0] == 202 for n in range(4))

@@ -3,7 +3,8 @@
 import sys
 
 sys.dont_write_bytecode = True
-from filling import Platform, Team, at_once, fill, in_seconds
+from filling import fill
+from service import Platform, Team, at_once, in_seconds
 
 CLASSES = [f"{number:064}" for number in range(200)]
 FIRST, SECOND = CLASSES[:100], CLASSES[100:]
@@ -18,7 +19,7 @@ def masked():
     return [name for name in CLASSES if team.show(name)["is_masked"]]
 
 
-with Platform("96M"):
+with Platform(STET_MEMORY="96M"):
     team = Team("ann", [*CLASSES, "backlog"], keys=20)
 
     # The largest change swaps all of a window's classes, among as many windows as a team may have.

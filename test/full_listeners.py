@@ -3,7 +3,8 @@
 import sys
 
 sys.dont_write_bytecode = True
-from filling import CALLERS, Platform, Team, at_once, fill
+from filling import fill
+from service import CALLERS, Platform, Team, at_once
 
 LISTENERS = 3 * 96  # The library allows three for each MiB.
 CLASSES = [f"class-{number}" for number in range(CALLERS)]
@@ -14,7 +15,7 @@ def mask_and_lift(name):
         team.lift(team.mask(name))
 
 
-with Platform("96M"):
+with Platform(STET_MEMORY="96M"):
     team, quiet = Team("ann", ["backlog", *CLASSES], keys=20), Team("bo", [], keys=4)
     mask = team.mask("backlog")
     fill(lambda number: team.send("POST", "/backlog/jobs", {"key": str(number), "input": "x" * 8000}))

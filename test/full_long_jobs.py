@@ -11,7 +11,8 @@ import threading
 import time
 
 sys.dont_write_bytecode = True
-from filling import Platform, Team, fill, wait_until
+from filling import fill
+from service import Platform, Team, wait_until
 
 JOBS = int(os.environ.get("JOBS", "32"))
 
@@ -33,8 +34,7 @@ def keep_calls_open(runner):
     return classes
 
 
-os.environ["WORKERS"] = str(JOBS)
-with Platform("1G") as platform:
+with Platform(STET_MEMORY="1G", WORKERS=str(JOBS)) as platform:
     at_runner = keep_calls_open(platform.runner)
     teams = [Team(f"ann{number}", ["long", "short", "backlog"], keys=8) for number in range(4)]
     masks = [(team, team.mask(name)) for name in ["long", "short"] for team in teams]
@@ -42,19 +42,18 @@ with Platform("1G") as platform:
         for number in range(JOBS // 4):
             team.call("POST", "/long/jobs" if number else "/short/jobs", 202, {"key": str(number), "input": "x" * 8000})
 
-    platform.restart("64M")
+    platform.restart(STET_MEMORY="64M")
     teams[0].mask("backlog")
     fill(lambda number: teams[0].send("POST", "/backlog/jobs", {"key": str(number), "input": "x" * 8000}))
 
-    platform.restart("1G")  # With room for every call, the jobs all reach the runner at once.
+    platform.restart(STET_MEMORY="1G")  # With room for every call, the jobs all reach the runner at once.
     for team, mask in masks:
         team.lift(mask)
         wait_until(lambda: team.show(mask.split("/")[1])["waiting"] == 0, "the jobs started")
     wait_until(lambda: len(at_runner) == JOBS, "the runner had every job")
     windows = [(team, team.plan(["short"])) for team in teams]
 
-    os.environ["WORKERS"] = "4"
-    platform.restart("64M")
+    platform.restart(STET_MEMORY="64M", WORKERS="4")
     time.sleep(5)
     ends["short"].set()
     ended = time.monotonic()

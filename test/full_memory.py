@@ -1,14 +1,16 @@
 #!/usr/bin/env python3
 """Fills the server with waiting jobs and then with scheduled masks, and lifts the mask that empties it."""
+import shutil
 import sys
 
 sys.dont_write_bytecode = True
-from filling import LATER, Platform, Team, at_once, fill, wait_until
-from service import call
+from filling import LATER, fill
+from service import Platform, Team, at_once, call, wait_until
 
 
 def check(team_count, keys_each):
-    with Platform("96M") as platform:
+    shutil.rmtree("data", ignore_errors=True)
+    with Platform(STET_MEMORY="96M") as platform:
         classes = [f"class-{number}" for number in range(1000 // team_count)]
         teams = [Team(f"ann{number}", classes, keys_each) for number in range(team_count)]
         masks = [team.mask(classes[0]) for team in teams]
@@ -39,12 +41,12 @@ def check(team_count, keys_each):
         other.lift(f"/open/masks/{urgent['id']}")
 
         other.lift(other_mask)
-        wait_until(lambda: platform.began == ["other"], "the other team's job ran")
+        wait_until(lambda: platform.runner.began == ["other"], "the other team's job ran")
 
         for team, mask in zip(teams, masks):
             team.lift(mask)
         wait_until(lambda: sum(team.show(classes[0])["succeeded"] for team in teams) == len(jobs), "all jobs ran")
-        assert sorted(platform.began) == sorted(["other", *map(str, jobs)])
+        assert sorted(platform.runner.began) == sorted(["other", *map(str, jobs)])
         assert submit(0)[0] == 202 and schedule(0)[0] == 201
 
 

@@ -3,8 +3,8 @@
 import sys
 
 sys.dont_write_bytecode = True
-from filling import Platform, Team, at_once, fill, in_seconds, wait_until
-from service import call
+from filling import fill
+from service import Platform, Team, at_once, call, in_seconds, wait_until
 
 LEAD = 25  # seconds, in which to finish filling the server
 
@@ -13,7 +13,7 @@ def submit(number):
     return other.send("POST", "/backlog/jobs", {"key": str(number), "input": "x" * 8000})
 
 
-with Platform("96M") as platform:
+with Platform(STET_MEMORY="96M") as platform:
     team = Team("ann", ["a"])
     other = Team("bo", ["backlog"], keys=20)
     other.mask("backlog")
@@ -25,10 +25,10 @@ with Platform("96M") as platform:
     prolonged = team.mask("a")
     assert len(team.show("a")["masks"]) == 2
     wait_until(lambda: len(team.show("a")["masks"]) == 1, "the first mask ended")
-    platform.restart("96M")
+    platform.restart(STET_MEMORY="96M")
     events = call("GET", f"{team.path}/events?after=0", team.session, 200)["items"]
     assert [event["kind"] for event in events] == ["class_masked"]
-    assert team.show("a")["waiting"] == 1 and not platform.began
+    assert team.show("a")["waiting"] == 1 and not platform.runner.began
 
     team.lift(prolonged)
-    wait_until(lambda: platform.began == ["x"], "x ran")
+    wait_until(lambda: platform.runner.began == ["x"], "x ran")

@@ -4,8 +4,8 @@ import sys
 import time
 
 sys.dont_write_bytecode = True
-from filling import LATER, Platform, Team, at_once, fill, in_seconds, wait_until
-from service import call
+from filling import LATER, fill
+from service import Platform, Team, at_once, call, in_seconds, wait_until
 
 CLASSES = [f"{number:064}" for number in range(1000)]
 REASON = "\N{WRENCH}" * 200
@@ -30,7 +30,7 @@ def submit(number):
     return other.send("POST", "/backlog/jobs", {"key": str(number), "input": "x" * 8000})
 
 
-with Platform("96M") as platform:
+with Platform(STET_MEMORY="96M") as platform:
     team = Team("ann", CLASSES, keys=20)
     other = Team("bo", ["backlog", "open"], keys=20)
     other.mask("backlog")

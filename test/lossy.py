@@ -9,12 +9,10 @@ import ssl
 import struct
 import subprocess
 import sys
-import threading
 import time
 
 import service
-from filling import Team, wait_until
-from runner import Handler, Runner
+from service import Handler, Platform, RecordingRunner, Team, wait_until
 
 SO_ATTACH_FILTER = 26
 ANY_SIZE = 1 << 20
@@ -35,23 +33,25 @@ class KeepAliveHandler(Handler):
             super().handle()
 
 
-class LossyRunner(Runner):
+class LossyRunner(RecordingRunner):
     """A runner that keeps its connections open. `puts` has the time at which each PUT arrived."""
 
-    def __init__(self):
-        super().__init__(0, "secret", lambda job: self.began.append(job["key"]))
+    def __init__(self, scheme):
+        super().__init__(port=0)
         self.RequestHandlerClass = KeepAliveHandler
-        self.began, self.puts, self.connections = [], [], []
+        self.puts, self.connections = [], []
+        if scheme == "https":
+            self.use_tls()
 
     def use_tls(self):
-        """Returns the file of a certificate that the server has to trust."""
         command = "openssl req -x509 -nodes -newkey ec -pkeyopt ec_paramgen_curve:P-256 -subj /CN=runner"
         command += " -addext subjectAltName=IP:127.0.0.1 -addext basicConstraints=critical,CA:FALSE"
         subprocess.run(f"{command} -keyout key.pem -out runner.pem".split(), check=True, capture_output=True)
         context = ssl.SSLContext(ssl.PROTOCOL_TLS_SERVER)
         context.load_cert_chain("runner.pem", "key.pem")
         self.socket = context.wrap_socket(self.socket, server_side=True, do_handshake_on_connect=False)
-        return os.path.abspath("runner.pem")
+        self.settings["RUNNER_URL"] = f"https://127.0.0.1:{self.server_port}"
+        self.settings["SSL_CERT_FILE"] = os.path.abspath("runner.pem")
 
     def process_request(self, connection, address):
         with self.lock:
@@ -79,32 +79,19 @@ class LossyRunner(Runner):
         return any(moment <= put for put in self.puts)
 
 
-class Site:
-    """A new server and its runner, half a second after a first job of the class `a` has ended."""
+class LossyPlatform(Platform):
+    """A platform with a `LossyRunner`, half a second after a first job of the class `a` has ended."""
 
     def __init__(self, scheme="http"):
-        self.runner = LossyRunner()
-        self.settings = {"PORT": str(service.PORT), "RUNNER_URL": f"{scheme}://127.0.0.1:{self.runner.server_port}"}
-        if scheme == "https":
-            self.settings["SSL_CERT_FILE"] = self.runner.use_tls()
+        super().__init__(LossyRunner(scheme))
 
     def __enter__(self):
-        threading.Thread(target=self.runner.serve_forever, daemon=True).start()
-        self.server = service.start_server(**self.settings)
+        super().__enter__()
         self.team = Team("ann", ["a"])
         self.submit("first")
         self.wait_for("job_succeeded")
         time.sleep(0.5)
         return self
-
-    def __exit__(self, *_):
-        self.server.kill()
-        self.server.wait()
-
-    def crash(self):
-        self.server.kill()
-        self.server.wait()
-        self.server = service.start_server(**self.settings)
 
     def submit(self, key, job_input=None):
         self.team.call("POST", "/a/jobs", 202, {"key": key, "input": job_input})

@@ -10,7 +10,7 @@ import sys
 import time
 
 sys.dont_write_bytecode = True
-from lossy import Site, side_by_side
+from lossy import LossyPlatform, side_by_side
 
 LIMIT = 10  # seconds, as in README.md when TLS isn't held up
 
@@ -24,26 +24,26 @@ draw = random.Random(os.environ.get("SEED", "1"))
 
 
 def check(loss, scheme, crashes, cover, delay):
-    with Site(scheme) as site:
-        site.runner.lose_packets(**LOSSES[loss])
-        site.submit("x", "x" * 8000)
-        site.wait_till(time.monotonic() + delay)
-        path = site.team.mask("a") if cover == "mask" else site.team.plan(["a"])
+    with LossyPlatform(scheme) as platform:
+        platform.runner.lose_packets(**LOSSES[loss])
+        platform.submit("x", "x" * 8000)
+        platform.wait_till(time.monotonic() + delay)
+        path = platform.team.mask("a") if cover == "mask" else platform.team.plan(["a"])
         too_late = time.monotonic() + LIMIT
         if crashes:
-            site.crash()
-        site.wait_till(too_late)
-        site.runner.heal()
+            platform.restart()
+        platform.wait_till(too_late)
+        platform.runner.heal()
 
-        is_held = site.is_x_held()
-        assert not site.runner.has_put_since(too_late), "the end of the outage brought x"
-        assert is_held == ("x" not in site.runner.began)
+        is_held = platform.is_x_held()
+        assert not platform.runner.has_put_since(too_late), "the end of the outage brought x"
+        assert is_held == ("x" not in platform.runner.began)
         if cover == "mask":
-            site.team.lift(path)
+            platform.team.lift(path)
         else:
-            site.wait_for("window_drained")
-            site.team.windows("DELETE", path, 204)
-        site.expect_x_to_run_once()
+            platform.wait_for("window_drained")
+            platform.team.windows("DELETE", path, 204)
+        platform.expect_x_to_run_once()
 
 
 side_by_side([

@@ -10,7 +10,7 @@ import sys
 import zipfile
 
 sys.dont_write_bytecode = True
-from service import call, log_in, start_server
+from service import Platform, call, log_in
 
 
 def files():
@@ -25,8 +25,7 @@ refused = subprocess.run([os.environ["PROGRAM"]], env=os.environ | settings, cap
 assert refused.returncode == 2 and b"OPERATOR_TOKEN" in refused.stderr, refused
 assert files() == before
 
-server = start_server()
-try:
+with Platform():
     session = log_in("ann")
     [team] = call("GET", "/teams", session, 200)["items"]
 
@@ -45,5 +44,3 @@ try:
     window = call("POST", f"/teams/{team['id']}/windows", session, 201, {"classes": ["reindex"], "reason": "Repair"})
     assert [each["windows"] for each in listed("classes")] == [[window["id"]]]
     assert [event["kind"] for event in listed("events?after=1")] == ["window_began", "window_drained"]
-finally:
-    server.kill()

@@ -6,27 +6,22 @@ deep. She also planned a window over backup, from 0001-01-01T00:00:00+01:00 unti
 """
 import pathlib
 import sys
-import threading
 import zipfile
 
 sys.dont_write_bytecode = True
-from filling import wait_until
-from runner import Runner
-from service import PORT, call, log_in, start_server
+from service import Platform, RecordingRunner, call, log_in, wait_until
 
 bodies = []
 
 
-class RecordingRunner(Runner):
+class BodyRecorder(RecordingRunner):
     def run_once(self, job_id, body):
         bodies.append(body.decode())
         super().run_once(job_id, body)
 
 
 zipfile.ZipFile(pathlib.Path(__file__).parent / "fixtures/before_limits.zip").extractall()
-threading.Thread(target=RecordingRunner(PORT + 1, "secret", lambda job: None).serve_forever, daemon=True).start()
-server = start_server()
-try:
+with Platform(BodyRecorder()):
     session = log_in("ann")
     [team] = call("GET", "/teams", session, 200)["items"]
 
@@ -45,5 +40,3 @@ try:
     wait_until(lambda: sum(as_ann("GET", "classes/reindex")[end] for end in ["succeeded", "failed"]) == 2, "both ended")
     for depth in [200, 4096]:
         assert any(f'"input":{"[" * depth}{"]" * depth},' in body for body in bodies)
-finally:
-    server.kill()

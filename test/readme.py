@@ -4,10 +4,10 @@ import os
 import pathlib
 import signal
 import subprocess
-import time
+import sys
 
-TOP = pathlib.Path(__file__).resolve().parent.parent
-PORT = int(os.environ["PORT"])
+sys.dont_write_bytecode = True
+from service import PORT, TOP, wait_until
 
 sections = (TOP / "README.md").read_text().split("## Running it")[1].split("\n## Routes")[0]
 example = "\n".join(line[4:] for line in sections.splitlines() if line.startswith("    "))
@@ -19,14 +19,12 @@ os.symlink(TOP / "demo", "demo")
 output = pathlib.Path("output")
 shell = subprocess.Popen(["bash", "-ec", example], stdout=output.open("a"), start_new_session=True)
 try:
-    assert shell.wait(60) == 0, output.read_text()
-    deadline = time.monotonic() + 60
+    assert shell.wait(60) == 0
     jobs = ["'key': 'orders', 'input': {'version': 2}, 'merged': 1", "'key': 'during the repair'"]
-    while not all(job in output.read_text() for job in jobs):
-        assert time.monotonic() < deadline, f"the runner didn't print the jobs: {output.read_text()}"
-        time.sleep(0.05)
-    assert "It's safe to begin." in output.read_text() and '"window_ended"' in output.read_text(), output.read_text()
-    assert "It's safe to touch reports." in output.read_text(), output.read_text()
-    assert '"class_reopened"' in output.read_text() and '"error"' not in output.read_text(), output.read_text()
+    wait_until(lambda: all(job in output.read_text() for job in jobs), "the runner printed the jobs", 60)
+    assert "It's safe to begin." in output.read_text() and '"window_ended"' in output.read_text()
+    assert "It's safe to touch reports." in output.read_text()
+    assert '"class_reopened"' in output.read_text() and '"error"' not in output.read_text()
 finally:
+    print(output.read_text())
     os.killpg(shell.pid, signal.SIGKILL)  # the server and the runner

@@ -1,13 +1,11 @@
 #!/usr/bin/env python3
 """Fills a team's two classes with small jobs, and has several callers race for the last places."""
 import sys
-from concurrent.futures import ThreadPoolExecutor
 
 sys.dont_write_bytecode = True
-from service import MAX_WAITING, call, new_class, send, start_server
+from service import MAX_WAITING, Platform, at_once, call, new_class, send
 
-server = start_server()
-try:
+with Platform():
     (reindex, key), (other, other_key) = new_class("ann"), new_class("bo")
     classes = reindex.removesuffix("/reindex")
     call("POST", classes, key, 201, {"name": "backup"})
@@ -18,8 +16,7 @@ try:
     def submit(number):
         return send("POST", f"{paths[number % 2]}/jobs", key, {"key": str(number)})
 
-    with ThreadPoolExecutor(16) as pool:
-        replies = list(pool.map(submit, range(MAX_WAITING + 20)))
+    replies = at_once(submit, range(MAX_WAITING + 20), callers=16)
     assert sum(status == 202 for status, _ in replies) == MAX_WAITING
     refusals = [(status, body["error"]) for status, body in replies if status != 202]
     assert refusals == [(409, "too_many_jobs")] * 20, refusals
@@ -28,5 +25,3 @@ try:
     # A replacement needs no room, and another team has its own.
     assert call("POST", f"{reindex}/jobs", key, 202, {"key": "0"})["merged"] == 1
     call("POST", f"{other}/jobs", other_key, 202, {"key": "0"})
-finally:
-    server.kill()

@@ -4,26 +4,21 @@
 One team fills its line with the largest jobs. slow/full_line.sh fills it to its limit.
 """
 import os
-import pathlib
 import sys
-import threading
 import time
-from concurrent.futures import ThreadPoolExecutor
 
 sys.dont_write_bytecode = True
-sys.path.insert(0, str(pathlib.Path(__file__).resolve().parent.parent / "demo"))
-from runner import Runner
-from service import MAX_WAITING, PORT, call, new_class, start_server
+from service import MAX_WAITING, Platform, RecordingRunner, at_once, call, new_class, wait_until
 
 JOBS = int(os.environ.get("JOBS", 2000))
 LARGEST_INPUT = "x" * 8190  # Its quotes bring it to 8 KiB.
 
 
-def wait_until(condition):
-    deadline = time.monotonic() + 60 + JOBS / 50
-    while not condition():
-        assert time.monotonic() < deadline, "the jobs didn't finish"
-        time.sleep(0.05)
+class InputChecker(RecordingRunner):
+    """`began` has each job's key, and whether it had the newest input."""
+
+    def begin(self, job):
+        self.began.append((job["key"], job["input"] == LARGEST_INPUT))
 
 
 def waiting_keys(path, token):
@@ -35,11 +30,8 @@ def waiting_keys(path, token):
     return keys
 
 
-began = []  # each job's key, and whether it had the newest input
-runner = Runner(PORT + 1, "secret", lambda job: began.append((job["key"], job["input"] == LARGEST_INPUT)))
-threading.Thread(target=runner.serve_forever, daemon=True).start()
-server = start_server()
-try:
+with Platform(InputChecker()) as platform:
+    began = platform.runner.began
     (busy, busy_key), (quiet, quiet_key) = new_class("ann"), new_class("bo")
     mask = call("POST", f"{busy}/masks", busy_key, 201, {})["id"]
 
@@ -47,18 +39,15 @@ try:
         call("POST", f"{busy}/jobs", busy_key, status, {"key": f"{number:0256}", "input": job_input})
 
     clock = time.monotonic()
-    with ThreadPoolExecutor(16) as pool:
-        list(pool.map(lambda number: submit(number, "stale"), range(100)))
-        list(pool.map(submit, range(JOBS)))
+    at_once(lambda number: submit(number, "stale"), range(100), callers=16)
+    at_once(submit, range(JOBS), callers=16)
     print(f"submitted {JOBS} jobs in {time.monotonic() - clock:.1f} s")
     if JOBS == MAX_WAITING:
         submit(JOBS, status=409)
     submit(0)  # A replacement needs no room.
 
     line = waiting_keys(busy, busy_key)
-    server.kill()
-    server.wait()
-    server = start_server()
+    platform.restart()
     assert waiting_keys(busy, busy_key) == line and len(line) == JOBS
     assert call("GET", busy, busy_key, 200)["merged"] == 101
     assert not began
@@ -66,7 +55,7 @@ try:
     clock = time.monotonic()
     call("DELETE", f"{busy}/masks/{mask}", busy_key, 204)
     call("POST", f"{quiet}/jobs", quiet_key, 202, {"key": "quiet", "input": LARGEST_INPUT})
-    wait_until(lambda: call("GET", busy, busy_key, 200)["succeeded"] == JOBS)
+    wait_until(lambda: call("GET", busy, busy_key, 200)["succeeded"] == JOBS, "all jobs ran", 60 + JOBS / 50)
     print(f"ran them in {time.monotonic() - clock:.1f} s")
     assert sorted(began) == sorted((key, True) for key in line + ["quiet"])
 
@@ -79,7 +68,5 @@ try:
     assert all(place[key] - number < 8 for number, key in enumerate(keys))
     print(sum(place[key] != number for number, key in enumerate(keys)), "arrived out of place")
 
-    server.terminate()
-    assert server.wait(20) == 0, "the server didn't stop cleanly"
-finally:
-    server.kill()
+    platform.server.terminate()
+    assert platform.server.wait(20) == 0, "the server didn't stop cleanly"
