@@ -13,11 +13,11 @@ from service import Platform, Team, at_once, wait_until
 NAME = "x" * 64
 
 with Platform(STET_MEMORY="1G") as platform:  # A small server has no room to hash passwords.
-    teams = [Team(f"ann{number}", [NAME]) for number in range(40)]
+    teams = [Team.found(f"ann{number}", [NAME]) for number in range(40)]
     platform.restart(STET_MEMORY="64M")
 
     def is_accepted(number):
-        return teams[number % len(teams)].send("POST", f"/{NAME}/jobs", {"key": f"{number:0256}"})[0] == 202
+        return teams[number % len(teams)].send("POST", f"/classes/{NAME}/jobs", {"key": f"{number:0256}"})[0] == 202
 
     # Few jobs wait at any time.
     total = 0

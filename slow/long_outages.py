@@ -16,7 +16,7 @@ def mask_during_outage(seconds):
     with LossyPlatform() as platform:
         began = time.monotonic()
         platform.runner.lose_packets()
-        platform.submit("x")
+        platform.team.submit("a", "x")
         platform.wait_till(began + 20)
         mask = platform.team.mask("a")
         platform.wait_till(began + seconds)
@@ -27,7 +27,7 @@ def mask_during_outage(seconds):
         late = platform.runner.puts[-1] - began - 20
         assert not platform.runner.has_put_since(began), f"x came {late:.0f} s into the mask"
         assert is_held
-        platform.team.lift(mask)
+        platform.team.delete(mask)
         platform.expect_x_to_run_once()
 
 
@@ -35,7 +35,7 @@ def crash_during_outage():
     with LossyPlatform() as platform:
         began = time.monotonic()
         platform.runner.lose_packets(on_new_connections=False)
-        platform.submit("x")
+        platform.team.submit("a", "x")
         platform.wait_till(began + 2)
         window = platform.team.plan(["a"])
         platform.restart()
@@ -48,7 +48,7 @@ def crash_during_outage():
         platform.wait_till(began + 45 + 90)
         late = platform.runner.puts[-1] - drained
         assert not platform.runner.has_put_since(drained), f"x came {late:.0f} s after the drain"
-        platform.team.windows("DELETE", window, 204)
+        platform.team.delete(window)
         platform.expect_x_to_run_once()
 
 

@@ -12,11 +12,11 @@ from filling import LATER
 from service import Platform, Team, at_once
 
 with Platform(STET_MEMORY="1G"):
-    team = Team("ann", ["backlog", "open"])
+    team = Team.found("ann", ["backlog", "open"])
     mask = team.mask("backlog")
     team.sends_retry_keys = True
-    at_once(lambda _: team.call("POST", "/backlog/jobs", 202, {"key": "orders"}), range(100_000))
+    at_once(lambda _: team.submit("backlog", "orders"), range(100_000))
 
-    team.call("POST", "/open/masks", 429, LATER)
-    team.lift(team.mask("open"))
-    team.lift(mask)
+    team.call("POST", "/classes/open/masks", 429, LATER)
+    team.delete(team.mask("open"))
+    team.delete(mask)

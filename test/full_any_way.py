@@ -26,14 +26,14 @@ def job(number, size):
 
 
 with Platform(STET_MEMORY="1G") as platform:  # A small server has no room to hash passwords.
-    teams = [Team(f"ann{number}", [*CLASSES, "timed", "masked"], keys=4) for number in range(4)]
+    teams = [Team.found(f"ann{number}", [*CLASSES, "timed", "masked"], keys=4) for number in range(4)]
     held_back = [(team, team.mask(FULL)) for team in teams]
     held_back += [(team, team.mask("masked")) for team in teams]
     to_cancel = [(team, team.mask(OPEN[0], LATER)) for team in teams]
     platform.restart(STET_MEMORY=MEMORY)
 
     def post(number, path, body):
-        status, reply = teams[number % 4].send("POST", path, body)
+        status, reply = teams[number % 4].send("POST", f"/classes{path}", body)
         return (507, reply) if status == 409 else (status, reply)  # A team's own limit ends it too.
 
     writes = {
@@ -64,13 +64,13 @@ with Platform(STET_MEMORY="1G") as platform:  # A small server has no room to ha
         masks = at_once(lambda place: (place[0], place[0].mask(place[1], {"until": in_seconds(3600)})), places)
         if round_number % 6 == 5:
             masks += at_once(lambda place: (place[0], place[0].mask(place[1])), places)
-        at_once(lambda pair: pair[0].lift(pair[1]), masks)
+        at_once(lambda pair: pair[0].delete(pair[1]), masks)
 
     wait_until(lambda: not any(team.show("timed")["masks"] for team in teams), "the timed masks ended")
     platform.restart(STET_MEMORY=MEMORY)
     waiting = sum(team.show(FULL)["waiting"] for team in teams)
     for team, mask in to_cancel + held_back:
-        team.lift(mask)
+        team.delete(mask)
     wait_until(lambda: sum(team.show(FULL)["succeeded"] for team in teams) == waiting, "all jobs ran")
     assert len(platform.runner.began) == waiting
     assert all(writes["large jobs"](n)[0] == 202 for n in range(4))

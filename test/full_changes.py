@@ -11,7 +11,7 @@ FIRST, SECOND = CLASSES[:100], CLASSES[100:]
 
 
 def cover(window, classes, **more):
-    shown = team.windows("PATCH", window, 200, {"classes": classes, **more})
+    shown = team.call("PATCH", window, 200, {"classes": classes, **more})
     assert shown["classes"] == classes and shown["state"] == "drained", shown
 
 
@@ -20,30 +20,30 @@ def masked():
 
 
 with Platform(STET_MEMORY="96M"):
-    team = Team("ann", [*CLASSES, "backlog"], keys=20)
+    team = Team.found("ann", [*CLASSES, "backlog"], keys=20)
 
     # The largest change swaps all of a window's classes, among as many windows as a team may have.
     window, *others = [team.plan(SECOND, "\N{WRENCH}" * 200) for _ in range(100)]
     at_once(lambda each: cover(each, FIRST), [window, *others])
     assert masked() == FIRST and len(team.show(FIRST[0])["windows"]) == 100
     for each in others:
-        team.windows("DELETE", each, 204)
+        team.delete(each)
 
     team.mask("backlog")
-    fill(lambda number: team.send("POST", "/backlog/jobs", {"key": str(number), "input": "x" * 8000}))
+    fill(lambda number: team.send("POST", "/classes/backlog/jobs", {"key": str(number), "input": "x" * 8000}))
 
     # The stored replies take what room is left, and then a change that adds no class goes without.
     team.sends_retry_keys = True
     at_once(lambda number: cover(window, FIRST[number % 2 :: 2] + FIRST[1 - number % 2 :: 2]), range(600))
 
-    was = team.windows("GET", window, 200)
-    team.windows("PATCH", window, 507, {"classes": SECOND[:1], "until": in_seconds(3600)})
-    assert team.windows("GET", window, 200) == was and masked() == FIRST
+    was = team.get(window)
+    team.call("PATCH", window, 507, {"classes": SECOND[:1], "until": in_seconds(3600)})
+    assert team.get(window) == was and masked() == FIRST
 
     cover(window, FIRST[:50])
     assert masked() == FIRST[:50]
     cover(window, FIRST[:49], until=in_seconds(3600))
 
     team.mask(FIRST[0])
-    team.windows("DELETE", window, 204)
+    team.delete(window)
     assert masked() == FIRST[:1]

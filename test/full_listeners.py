@@ -12,16 +12,16 @@ CLASSES = [f"class-{number}" for number in range(CALLERS)]
 
 def mask_and_lift(name):
     for _ in range(500):
-        team.lift(team.mask(name))
+        team.delete(team.mask(name))
 
 
 with Platform(STET_MEMORY="96M"):
-    team, quiet = Team("ann", ["backlog", *CLASSES], keys=20), Team("bo", [], keys=4)
+    team, quiet = Team.found("ann", ["backlog", *CLASSES], keys=20), Team.found("bo", [], keys=4)
     mask = team.mask("backlog")
-    fill(lambda number: team.send("POST", "/backlog/jobs", {"key": str(number), "input": "x" * 8000}))
+    fill(lambda number: team.send("POST", "/classes/backlog/jobs", {"key": str(number), "input": "x" * 8000}))
     team.sends_retry_keys = True
     at_once(mask_and_lift, CLASSES)
 
     listeners = [quiet.listen() for _ in range(LISTENERS)]
     at_once(mask_and_lift, CLASSES)
-    team.lift(mask)
+    team.delete(mask)

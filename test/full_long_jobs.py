@@ -36,20 +36,20 @@ def keep_calls_open(runner):
 
 with Platform(STET_MEMORY="1G", WORKERS=str(JOBS)) as platform:
     at_runner = keep_calls_open(platform.runner)
-    teams = [Team(f"ann{number}", ["long", "short", "backlog"], keys=8) for number in range(4)]
-    masks = [(team, team.mask(name)) for name in ["long", "short"] for team in teams]
+    teams = [Team.found(f"ann{number}", ["long", "short", "backlog"], keys=8) for number in range(4)]
+    masks = [(team, name, team.mask(name)) for name in ["long", "short"] for team in teams]
     for team in teams:
         for number in range(JOBS // 4):
-            team.call("POST", "/long/jobs" if number else "/short/jobs", 202, {"key": str(number), "input": "x" * 8000})
+            team.submit("long" if number else "short", str(number), "x" * 8000)
 
     platform.restart(STET_MEMORY="64M")
     teams[0].mask("backlog")
-    fill(lambda number: teams[0].send("POST", "/backlog/jobs", {"key": str(number), "input": "x" * 8000}))
+    fill(lambda number: teams[0].send("POST", "/classes/backlog/jobs", {"key": str(number), "input": "x" * 8000}))
 
     platform.restart(STET_MEMORY="1G")  # With room for every call, the jobs all reach the runner at once.
-    for team, mask in masks:
-        team.lift(mask)
-        wait_until(lambda: team.show(mask.split("/")[1])["waiting"] == 0, "the jobs started")
+    for team, name, mask in masks:
+        team.delete(mask)
+        wait_until(lambda: team.show(name)["waiting"] == 0, "the jobs started")
     wait_until(lambda: len(at_runner) == JOBS, "the runner had every job")
     windows = [(team, team.plan(["short"])) for team in teams]
 
@@ -58,7 +58,7 @@ with Platform(STET_MEMORY="1G", WORKERS=str(JOBS)) as platform:
     ends["short"].set()
     ended = time.monotonic()
     for team, window in windows:
-        wait_until(lambda: team.windows("GET", window, 200)["state"] == "drained", "the window drained")
+        wait_until(lambda: team.get(window)["state"] == "drained", "the window drained")
         assert team.show("long")["running"] == JOBS // 4 - 1
     print(f"The windows drained in {time.monotonic() - ended:.0f} s")
     assert time.monotonic() - ended < 70

@@ -12,19 +12,19 @@ def check(team_count, keys_each):
     shutil.rmtree("data", ignore_errors=True)
     with Platform(STET_MEMORY="96M") as platform:
         classes = [f"class-{number}" for number in range(1000 // team_count)]
-        teams = [Team(f"ann{number}", classes, keys_each) for number in range(team_count)]
+        teams = [Team.found(f"ann{number}", classes, keys_each) for number in range(team_count)]
         masks = [team.mask(classes[0]) for team in teams]
-        other = Team("bo", ["open", "masked"])
+        other = Team.found("bo", ["open", "masked"])
         other_mask = other.mask("masked")
-        other.call("POST", "/masked/jobs", 202, {"key": "other"})
+        other.submit("masked", "other")
 
         def submit(number):
             job = {"key": str(number), "input": "x" * 8000}
-            return teams[number % team_count].send("POST", f"/{classes[0]}/jobs", job)
+            return teams[number % team_count].send("POST", f"/classes/{classes[0]}/jobs", job)
 
         def schedule(number):
             name = classes[1 + number // team_count % (len(classes) - 1)]
-            return teams[number % team_count].send("POST", f"/{name}/masks", LATER)
+            return teams[number % team_count].send("POST", f"/classes/{name}/masks", LATER)
 
         jobs, scheduled = fill(submit), fill(schedule)
         print(f"{len(jobs)} jobs and {len(scheduled)} scheduled masks were accepted")
@@ -38,13 +38,13 @@ def check(team_count, keys_each):
         request = ("POST", f"{other.path}/classes/open/masks", other.session, 201, {})
         urgent = call(*request, retry_key="repair")
         assert call(*request, retry_key="repair") == urgent
-        other.lift(f"/open/masks/{urgent['id']}")
+        other.delete(f"/classes/open/masks/{urgent['id']}")
 
-        other.lift(other_mask)
+        other.delete(other_mask)
         wait_until(lambda: platform.runner.began == ["other"], "the other team's job ran")
 
         for team, mask in zip(teams, masks):
-            team.lift(mask)
+            team.delete(mask)
         wait_until(lambda: sum(team.show(classes[0])["succeeded"] for team in teams) == len(jobs), "all jobs ran")
         assert sorted(platform.runner.began) == sorted(["other", *map(str, jobs)])
         assert submit(0)[0] == 202 and schedule(0)[0] == 201

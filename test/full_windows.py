@@ -5,7 +5,7 @@ import time
 
 sys.dont_write_bytecode = True
 from filling import LATER, fill
-from service import Platform, Team, at_once, call, in_seconds, wait_until
+from service import Platform, Team, at_once, in_seconds, wait_until
 
 CLASSES = [f"{number:064}" for number in range(1000)]
 REASON = "\N{WRENCH}" * 200
@@ -23,16 +23,16 @@ def plan(first, start, end):
 
 
 def state(window):
-    return team.windows("GET", window, 200)["state"]
+    return team.get(window)["state"]
 
 
 def submit(number):
-    return other.send("POST", "/backlog/jobs", {"key": str(number), "input": "x" * 8000})
+    return other.send("POST", "/classes/backlog/jobs", {"key": str(number), "input": "x" * 8000})
 
 
 with Platform(STET_MEMORY="96M") as platform:
-    team = Team("ann", CLASSES, keys=20)
-    other = Team("bo", ["backlog", "open"], keys=20)
+    team = Team.found("ann", CLASSES, keys=20)
+    other = Team.found("bo", ["backlog", "open"], keys=20)
     other.mask("backlog")
     at_once(submit, range(4500))
 
@@ -42,12 +42,12 @@ with Platform(STET_MEMORY="96M") as platform:
     recurring = plan(900, -55, 4)
     jobs = fill(lambda number: submit(number + 4500))
     assert jobs, "the server was full before the windows were planned"
-    other.windows("POST", "", 507, {"classes": ["open"], "reason": "Repair", **LATER})
+    other.call("POST", "/windows", 507, {"classes": ["open"], "reason": "Repair", **LATER})
 
     # The stored replies take what room is left, and then the end moves without them.
     team.sends_retry_keys = True
-    at_once(lambda _: team.windows("PATCH", recurring, 200, {"until": at(3)}), range(600))
-    team.windows("POST", f"{recurring}/end", 204)
+    at_once(lambda _: team.call("PATCH", recurring, 200, {"until": at(3)}), range(600))
+    team.call("POST", f"{recurring}/end", 204)
     assert state(recurring) == "scheduled" and not team.show(CLASSES[900])["is_masked"]
 
     wait_until(lambda: all(state(window) == "drained" for window in scheduled), "the windows drained")
@@ -56,14 +56,13 @@ with Platform(STET_MEMORY="96M") as platform:
     wait_until(lambda: state(recurring) == "drained", "the window began again")
 
     for window in scheduled:
-        team.windows("PATCH", window, 200, {"until": at(58)})
-        team.windows("POST", f"{window}/end", 204)
+        team.call("PATCH", window, 200, {"until": at(58)})
+        team.call("POST", f"{window}/end", 204)
         assert state(window) == "scheduled"
     for window in [*scheduled, recurring]:
-        team.windows("DELETE", window, 204)
-        other.lift(other.mask("open"))
+        team.delete(window)
+        other.delete(other.mask("open"))
 
     assert not any(at_once(lambda name: team.show(name)["is_masked"], CLASSES))
-    last = call("GET", f"{team.path}/events", team.session, 200)["last"]
-    [event] = call("GET", f"{team.path}/events?after={last - 1}", team.session, 200)["items"]
+    [event] = team.events(after=team.get("/events")["last"] - 1)
     assert event["kind"] == "window_ended" and event["window"]["reason"] == REASON

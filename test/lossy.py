@@ -87,18 +87,14 @@ class LossyPlatform(Platform):
 
     def __enter__(self):
         super().__enter__()
-        self.team = Team("ann", ["a"])
-        self.submit("first")
+        self.team = Team.found("ann", ["a"])
+        self.team.submit("a", "first")
         self.wait_for("job_succeeded")
         time.sleep(0.5)
         return self
 
-    def submit(self, key, job_input=None):
-        self.team.call("POST", "/a/jobs", 202, {"key": key, "input": job_input})
-
     def heard(self):
-        events = service.call("GET", f"{self.team.path}/events?after=0", self.team.session, 200)
-        return [event["kind"] for event in events["items"]]
+        return [event["kind"] for event in self.team.events()]
 
     def wait_for(self, kind):
         wait_until(lambda: kind in self.heard(), f"the team heard {kind}")

@@ -26,7 +26,7 @@ draw = random.Random(os.environ.get("SEED", "1"))
 def check(loss, scheme, crashes, cover, delay):
     with LossyPlatform(scheme) as platform:
         platform.runner.lose_packets(**LOSSES[loss])
-        platform.submit("x", "x" * 8000)
+        platform.team.submit("a", "x", "x" * 8000)
         platform.wait_till(time.monotonic() + delay)
         path = platform.team.mask("a") if cover == "mask" else platform.team.plan(["a"])
         too_late = time.monotonic() + LIMIT
@@ -38,11 +38,9 @@ def check(loss, scheme, crashes, cover, delay):
         is_held = platform.is_x_held()
         assert not platform.runner.has_put_since(too_late), "the end of the outage brought x"
         assert is_held == ("x" not in platform.runner.began)
-        if cover == "mask":
-            platform.team.lift(path)
-        else:
+        if cover == "window":
             platform.wait_for("window_drained")
-            platform.team.windows("DELETE", path, 204)
+        platform.team.delete(path)
         platform.expect_x_to_run_once()
 
 

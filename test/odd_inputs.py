@@ -3,17 +3,16 @@
 import sys
 
 sys.dont_write_bytecode = True
-from service import Platform, call, new_class, wait_until
+from service import Platform, Team, wait_until
 
 INPUTS = ["[" * 60 + "]" * 60, "1" * 8192, "1e400", r'"\ud800"', r'"\u0000"']
 
 with Platform():
-    path, key = new_class("ann")
+    team = Team.found("ann", ["reindex"])
     for number, job_input in enumerate(INPUTS):
-        call("POST", f"{path}/jobs", key, 202, f'{{"key": "{number}", "input": {job_input}}}')
-
-    wait_until(lambda: sum(call("GET", path, key, 200)[end] for end in ["succeeded", "failed"]) == len(INPUTS), "all ended", 60)
+        team.call("POST", "/classes/reindex/jobs", 202, f'{{"key": "{number}", "input": {job_input}}}')
+    wait_until(lambda: team.count_ended("reindex") == len(INPUTS), "every job ended", 60)
 
     # Whether Python can read the second depends on its version.
-    counts = call("GET", path, key, 200)
+    counts = team.show("reindex")
     assert counts["succeeded"] >= 4, counts

@@ -10,7 +10,7 @@ import sys
 import zipfile
 
 sys.dont_write_bytecode = True
-from service import Platform, call, log_in
+from service import Platform, Team
 
 
 def files():
@@ -26,21 +26,20 @@ assert refused.returncode == 2 and b"OPERATOR_TOKEN" in refused.stderr, refused
 assert files() == before
 
 with Platform():
-    session = log_in("ann")
-    [team] = call("GET", "/teams", session, 200)["items"]
+    team = Team.log_in("ann")
 
     def listed(path):
-        return call("GET", f"/teams/{team['id']}/{path}", session, 200)["items"]
+        return team.get(f"/{path}")["items"]
 
     assert [member["name"] for member in listed("members")] == ["ann"]
     assert [key["label"] for key in listed("keys")] == ["script"]
     assert [(each["name"], each["is_masked"]) for each in listed("classes")] == [("reindex", True)]
     jobs = [(job["key"], job["input"], job["merged"]) for job in listed("classes/reindex/waiting")]
     assert jobs == [("orders", 2, 1), ("users", 1, 0)], jobs
-    assert [(event["kind"], event["class"]) for event in listed("events?after=0")] == [("class_masked", "reindex")]
+    assert [(event["kind"], event["class"]) for event in team.events()] == [("class_masked", "reindex")]
 
     # A window begins on the class that was already masked.
     assert listed("windows") == []
-    window = call("POST", f"/teams/{team['id']}/windows", session, 201, {"classes": ["reindex"], "reason": "Repair"})
+    window = team.call("POST", "/windows", 201, {"classes": ["reindex"], "reason": "Repair"})
     assert [each["windows"] for each in listed("classes")] == [[window["id"]]]
-    assert [event["kind"] for event in listed("events?after=1")] == ["window_began", "window_drained"]
+    assert [event["kind"] for event in team.events(after=1)] == ["window_began", "window_drained"]

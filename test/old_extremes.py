@@ -9,7 +9,7 @@ import sys
 import zipfile
 
 sys.dont_write_bytecode = True
-from service import Platform, RecordingRunner, call, log_in, wait_until
+from service import Platform, RecordingRunner, Team, wait_until
 
 bodies = []
 
@@ -22,21 +22,16 @@ class BodyRecorder(RecordingRunner):
 
 zipfile.ZipFile(pathlib.Path(__file__).parent / "fixtures/before_limits.zip").extractall()
 with Platform(BodyRecorder()):
-    session = log_in("ann")
-    [team] = call("GET", "/teams", session, 200)["items"]
-
-    def as_ann(method, path, status=200, body=None):
-        return call(method, f"/teams/{team['id']}/{path}", session, status, body)
-
-    [window] = as_ann("GET", "windows")["items"]
+    team = Team.log_in("ann")
+    [window] = team.get("/windows")["items"]
     assert window["state"] == "drained" and window["until"] == "+010000-01-01T04:59:59.000Z", window
-    assert as_ann("PATCH", f"windows/{window['id']}", body={"classes": ["backup"]}) == window
+    assert team.call("PATCH", f"/windows/{window['id']}", 200, {"classes": ["backup"]}) == window
 
-    shown = as_ann("GET", "classes/reindex")
+    shown = team.show("reindex")
     assert shown["is_masked"] and shown["waiting"] == 2 and not bodies, shown
-    as_ann("DELETE", f"classes/reindex/masks/{shown['masks'][0]['id']}", 204)
+    team.delete(f"/classes/reindex/masks/{shown['masks'][0]['id']}")
 
     # Whether Python can read the deeper one depends on its version, but it has to end.
-    wait_until(lambda: sum(as_ann("GET", "classes/reindex")[end] for end in ["succeeded", "failed"]) == 2, "both ended")
+    wait_until(lambda: team.count_ended("reindex") == 2, "both ended")
     for depth in [200, 4096]:
         assert any(f'"input":{"[" * depth}{"]" * depth},' in body for body in bodies)

@@ -98,67 +98,71 @@ def call(method, path, token, status, body=None, retry_key=None):
     return reply
 
 
-def log_in(name):
-    return call("POST", "/login", None, 200, {"name": name, "password": PASSWORD})["token"]
-
-
-def sign_up(name):
-    return call("POST", "/join", None, 200, {"name": name, "password": PASSWORD})["token"]
-
-
-def new_class(name):
-    """Returns the path of a new team's class, and a key for its scripts."""
-    session = sign_up(name)
-    team = "/teams/" + call("POST", "/teams", OPERATOR_TOKEN, 201, {"name": name, "member": name})["id"]
-    key = call("POST", f"{team}/keys", session, 201, {"label": "script"})["key"]
-    call("POST", f"{team}/classes", key, 201, {"name": "reindex"})
-    return f"{team}/classes/reindex", key
-
-
 class Team:
-    """A new team, whose scripts use its keys in turn."""
+    """Calls a team's routes with its `keys` in turn. Each path here is under the team's own."""
 
-    def __init__(self, member, classes, keys=1):
-        self.session = sign_up(member)
-        founded = call("POST", "/teams", OPERATOR_TOKEN, 201, {"name": member, "member": member})
-        self.path = f"/teams/{founded['id']}"
-        created = [call("POST", f"{self.path}/keys", self.session, 201, {"label": "script"}) for _ in range(keys)]
-        self.keys = itertools.cycle([each["key"] for each in created])
+    def __init__(self, team_id, session):
+        self.path, self.session = f"/teams/{team_id}", session
+        self.keys = itertools.repeat(session)
         self.sends_retry_keys = False
-        at_once(lambda name: self.call("POST", "", 201, {"name": name}), classes)
+
+    @staticmethod
+    def found(member, classes, keys=1):
+        """Returns a new team with these classes, whose calls are made by its scripts."""
+        session = call("POST", "/join", None, 200, {"name": member, "password": PASSWORD})["token"]
+        team = Team(call("POST", "/teams", OPERATOR_TOKEN, 201, {"name": member, "member": member})["id"], session)
+        team.keys = itertools.cycle([team.call("POST", "/keys", 201, {"label": "script"})["key"] for _ in range(keys)])
+        at_once(lambda name: team.call("POST", "/classes", 201, {"name": name}), classes)
+        return team
+
+    @staticmethod
+    def log_in(member):
+        """Returns the one team that this account is already in, whose calls are made by the account."""
+        session = call("POST", "/login", None, 200, {"name": member, "password": PASSWORD})["token"]
+        [team] = call("GET", "/teams", session, 200)["items"]
+        return Team(team["id"], session)
 
     def retry_key(self):
         return str(uuid.uuid4()) if self.sends_retry_keys else None
 
-    # These paths are under the team's classes.
     def send(self, method, path, body=None):
-        return send(method, f"{self.path}/classes{path}", next(self.keys), body, self.retry_key())
+        return send(method, self.path + path, next(self.keys), body, self.retry_key())
 
     def call(self, method, path, status, body=None):
-        return call(method, f"{self.path}/classes{path}", next(self.keys), status, body, self.retry_key())
+        return call(method, self.path + path, next(self.keys), status, body, self.retry_key())
 
-    def mask(self, name, window={}):
+    def get(self, path):
+        return self.call("GET", path, 200)
+
+    def delete(self, path):
+        self.call("DELETE", path, 204)
+
+    def show(self, name):
+        return self.get(f"/classes/{name}")
+
+    def count_ended(self, name):
+        shown = self.show(name)
+        return shown["succeeded"] + shown["failed"]
+
+    def submit(self, name, key, job_input=None, status=202):
+        return self.call("POST", f"/classes/{name}/jobs", status, {"key": key, "input": job_input})
+
+    def mask(self, name, times={}):
         """Returns the mask's path."""
-        return f"/{name}/masks/" + self.call("POST", f"/{name}/masks", 201, window)["id"]
-
-    def lift(self, mask):
-        self.call("DELETE", mask, 204)
-
-    def windows(self, method, path, status, body=None):
-        return call(method, f"{self.path}/windows{path}", next(self.keys), status, body, self.retry_key())
+        return f"/classes/{name}/masks/" + self.call("POST", f"/classes/{name}/masks", 201, times)["id"]
 
     def plan(self, classes, reason="Repair", **times):
         """Returns the window's path."""
-        return "/" + self.windows("POST", "", 201, {"classes": classes, "reason": reason, **times})["id"]
+        return "/windows/" + self.call("POST", "/windows", 201, {"classes": classes, "reason": reason, **times})["id"]
+
+    def events(self, after=0):
+        return self.get(f"/events?after={after}")["items"]
 
     def listen(self):
         """Waits for the team's first event on a connection of its own, which it returns."""
         connection = http.client.HTTPConnection("127.0.0.1", PORT)
         connection.request("GET", f"{self.path}/events?after=0", headers={"authorization": f"Bearer {next(self.keys)}"})
         return connection
-
-    def show(self, name):
-        return self.call("GET", f"/{name}", 200)
 
 
 def in_seconds(seconds):

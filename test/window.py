@@ -8,7 +8,7 @@ import sys
 import time
 
 sys.dont_write_bytecode = True
-from service import MAX_WAITING, Platform, RecordingRunner, at_once, call, new_class, wait_until
+from service import MAX_WAITING, Platform, RecordingRunner, Team, at_once, wait_until
 
 JOBS = int(os.environ.get("JOBS", 2000))
 LARGEST_INPUT = "x" * 8190  # Its quotes bring it to 8 KiB.
@@ -21,10 +21,10 @@ class InputChecker(RecordingRunner):
         self.began.append((job["key"], job["input"] == LARGEST_INPUT))
 
 
-def waiting_keys(path, token):
+def waiting_keys(team):
     keys, cursor = [], ""
     while cursor is not None:
-        page = call("GET", f"{path}/waiting?limit=200&from={cursor}", token, 200)
+        page = team.get(f"/classes/reindex/waiting?limit=200&from={cursor}")
         keys += [job["key"] for job in page["items"]]
         cursor = page["next"]
     return keys
@@ -32,11 +32,11 @@ def waiting_keys(path, token):
 
 with Platform(InputChecker()) as platform:
     began = platform.runner.began
-    (busy, busy_key), (quiet, quiet_key) = new_class("ann"), new_class("bo")
-    mask = call("POST", f"{busy}/masks", busy_key, 201, {})["id"]
+    busy, quiet = Team.found("ann", ["reindex"]), Team.found("bo", ["reindex"])
+    mask = busy.mask("reindex")
 
     def submit(number, job_input=LARGEST_INPUT, status=202):
-        call("POST", f"{busy}/jobs", busy_key, status, {"key": f"{number:0256}", "input": job_input})
+        busy.submit("reindex", f"{number:0256}", job_input, status)
 
     clock = time.monotonic()
     at_once(lambda number: submit(number, "stale"), range(100), callers=16)
@@ -46,16 +46,16 @@ with Platform(InputChecker()) as platform:
         submit(JOBS, status=409)
     submit(0)  # A replacement needs no room.
 
-    line = waiting_keys(busy, busy_key)
+    line = waiting_keys(busy)
     platform.restart()
-    assert waiting_keys(busy, busy_key) == line and len(line) == JOBS
-    assert call("GET", busy, busy_key, 200)["merged"] == 101
+    assert waiting_keys(busy) == line and len(line) == JOBS
+    assert busy.show("reindex")["merged"] == 101
     assert not began
 
     clock = time.monotonic()
-    call("DELETE", f"{busy}/masks/{mask}", busy_key, 204)
-    call("POST", f"{quiet}/jobs", quiet_key, 202, {"key": "quiet", "input": LARGEST_INPUT})
-    wait_until(lambda: call("GET", busy, busy_key, 200)["succeeded"] == JOBS, "all jobs ran", 60 + JOBS / 50)
+    busy.delete(mask)
+    quiet.submit("reindex", "quiet", LARGEST_INPUT)
+    wait_until(lambda: busy.show("reindex")["succeeded"] == JOBS, "all jobs ran", 60 + JOBS / 50)
     print(f"ran them in {time.monotonic() - clock:.1f} s")
     assert sorted(began) == sorted((key, True) for key in line + ["quiet"])
 
