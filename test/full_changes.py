@@ -3,7 +3,7 @@
 import sys
 
 sys.dont_write_bytecode = True
-from filling import fill
+from filling import Backlog
 from service import Platform, Team, at_once, in_seconds
 
 CLASSES = [f"{number:064}" for number in range(200)]
@@ -29,8 +29,7 @@ with Platform(STET_MEMORY="96M"):
     for each in others:
         team.delete(each)
 
-    team.mask("backlog")
-    fill(lambda number: team.send("POST", "/classes/backlog/jobs", {"key": str(number), "input": "x" * 8000}))
+    Backlog(team).fill()
 
     # The stored replies take what room is left, and then a change that adds no class goes without.
     team.sends_retry_keys = True

@@ -3,7 +3,7 @@
 import sys
 
 sys.dont_write_bytecode = True
-from filling import fill
+from filling import Backlog
 from service import CALLERS, Platform, Team, at_once
 
 LISTENERS = 3 * 96  # The library allows three for each MiB.
@@ -17,11 +17,11 @@ def mask_and_lift(name):
 
 with Platform(STET_MEMORY="96M"):
     team, quiet = Team.found("ann", ["backlog", *CLASSES], keys=20), Team.found("bo", [], keys=4)
-    mask = team.mask("backlog")
-    fill(lambda number: team.send("POST", "/classes/backlog/jobs", {"key": str(number), "input": "x" * 8000}))
+    backlog = Backlog(team)
+    backlog.fill()
     team.sends_retry_keys = True
     at_once(mask_and_lift, CLASSES)
 
     listeners = [quiet.listen() for _ in range(LISTENERS)]
     at_once(mask_and_lift, CLASSES)
-    team.delete(mask)
+    team.delete(backlog.mask)

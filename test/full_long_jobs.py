@@ -11,7 +11,7 @@ import threading
 import time
 
 sys.dont_write_bytecode = True
-from filling import fill
+from filling import LARGE_INPUT, Backlog
 from service import Platform, Team, wait_until
 
 JOBS = int(os.environ.get("JOBS", "32"))
@@ -40,11 +40,10 @@ with Platform(STET_MEMORY="1G", WORKERS=str(JOBS)) as platform:
     masks = [(team, name, team.mask(name)) for name in ["long", "short"] for team in teams]
     for team in teams:
         for number in range(JOBS // 4):
-            team.submit("long" if number else "short", str(number), "x" * 8000)
+            team.submit("long" if number else "short", str(number), LARGE_INPUT)
 
     platform.restart(STET_MEMORY="64M")
-    teams[0].mask("backlog")
-    fill(lambda number: teams[0].send("POST", "/classes/backlog/jobs", {"key": str(number), "input": "x" * 8000}))
+    Backlog(teams[0]).fill()
 
     platform.restart(STET_MEMORY="1G")  # With room for every call, the jobs all reach the runner at once.
     for team, name, mask in masks:

@@ -4,7 +4,7 @@ import shutil
 import sys
 
 sys.dont_write_bytecode = True
-from filling import LATER, fill
+from filling import LATER, fill, submit_large_job
 from service import Platform, Team, at_once, call, wait_until
 
 
@@ -19,8 +19,7 @@ def check(team_count, keys_each):
         other.submit("masked", "other")
 
         def submit(number):
-            job = {"key": str(number), "input": "x" * 8000}
-            return teams[number % team_count].send("POST", f"/classes/{classes[0]}/jobs", job)
+            return submit_large_job(teams[number % team_count], classes[0], number)
 
         def schedule(number):
             name = classes[1 + number // team_count % (len(classes) - 1)]

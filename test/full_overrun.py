@@ -3,29 +3,23 @@
 import sys
 
 sys.dont_write_bytecode = True
-from filling import fill
-from service import Platform, Team, at_once, in_seconds, wait_until
+from filling import Backlog
+from service import Platform, Team, in_seconds, wait_until
 
 LEAD = 25  # seconds, in which to finish filling the server
 
-
-def submit(number):
-    return other.send("POST", "/classes/backlog/jobs", {"key": str(number), "input": "x" * 8000})
-
-
 with Platform(STET_MEMORY="96M") as platform:
     team = Team.found("ann", ["a"])
-    other = Team.found("bo", ["backlog"], keys=20)
-    other.mask("backlog")
-    at_once(submit, range(4500))
+    backlog = Backlog(Team.found("bo", ["backlog"], keys=20))
+    backlog.add(4500)
     team.mask("a", {"until": in_seconds(LEAD)})
     team.submit("a", "x")
-    fill(lambda number: submit(number + 4500))
+    backlog.fill()
 
     prolonged = team.mask("a")
     assert len(team.show("a")["masks"]) == 2
     wait_until(lambda: len(team.show("a")["masks"]) == 1, "the first mask ended")
-    platform.restart(STET_MEMORY="96M")
+    platform.restart()
     assert [event["kind"] for event in team.events()] == ["class_masked"]
     assert team.show("a")["waiting"] == 1 and not platform.runner.began
 

@@ -4,7 +4,7 @@ import sys
 import time
 
 sys.dont_write_bytecode = True
-from filling import LATER, fill
+from filling import LATER, Backlog
 from service import Platform, Team, at_once, in_seconds, wait_until
 
 CLASSES = [f"{number:064}" for number in range(1000)]
@@ -26,22 +26,17 @@ def state(window):
     return team.get(window)["state"]
 
 
-def submit(number):
-    return other.send("POST", "/classes/backlog/jobs", {"key": str(number), "input": "x" * 8000})
-
-
 with Platform(STET_MEMORY="96M") as platform:
     team = Team.found("ann", CLASSES, keys=20)
     other = Team.found("bo", ["backlog", "open"], keys=20)
-    other.mask("backlog")
-    at_once(submit, range(4500))
+    backlog = Backlog(other)
+    backlog.add(4500)
 
     # Most of these are scheduled. One is in effect, so that it recurs without a minute's wait.
     begins = time.time() + LEAD
     scheduled = [plan(number % 9 * 100, 0, 55) for number in range(99)]
     recurring = plan(900, -55, 4)
-    jobs = fill(lambda number: submit(number + 4500))
-    assert jobs, "the server was full before the windows were planned"
+    assert backlog.fill(), "the server was full before the windows were planned"
     other.call("POST", "/windows", 507, {"classes": ["open"], "reason": "Repair", **LATER})
 
     # The stored replies take what room is left, and then the end moves without them.
