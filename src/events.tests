@@ -42,10 +42,10 @@ test "a team hears when its class reopens, and then of each job"
 test "a class doesn't reopen between masks that overlap or meet" with scenarios {
   with_class(team => {
     for (from, until) in [("01", "03"), ("02", "04"), ("04", "05")] {
-      window = json.object()
+      times = json.object()
         .put("from", "2027-03-01T09:{from}:00Z")
         .put("until", "2027-03-01T09:{until}:00Z")
-      _ = team.post("/classes/reindex/masks", window.finish())
+      _ = team.post("/classes/reindex/masks", times.finish())
     }
 
     wait(290s)
@@ -54,8 +54,7 @@ test "a class doesn't reopen between masks that overlap or meet" with scenarios 
   })
 }
 
-test "a client that resumes hears of a window that passed while the server was down"
-    with scenarios {
+test "a client that resumes hears of a mask that passed while the server was down" with scenarios {
   with_class(team => {
     _ = team.mask("reindex", from: 10s, until: 20s)
     kill()

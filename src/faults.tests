@@ -71,7 +71,7 @@ test "whatever fails, no job is lost, counted twice or run beside another of its
   })
 }
 
-test "whatever fails, no work begins in a window, and all that waited is done after it" {
+test "whatever fails, no work begins under a mask, and all that waited is done after it" {
   set_time_limit(5m)
   with_class(team => {
     (from, from_date) = (Clock.monotonic() + 2s, Moment.from_ms(checkpoint().at) + 2s)
@@ -87,7 +87,7 @@ test "whatever fails, no work begins in a window, and all that waited is done af
     finish_all_jobs(team)
     expect summary(Peers.jobs).sorted() == ["early=1", "late=1"]
 
-    // The two clocks agree unless the date jumps, and then the window may go by either.
+    // The two clocks agree unless the date jumps, and then the mask may go by either.
     expect not Peers.jobs.any(job => {
       from <= job.began < from + 18s and from_date <= job.began_on < from_date + 18s
     })

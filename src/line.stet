@@ -29,7 +29,8 @@ pub fn next_to_start(state: State, class_id: ClassId, now: Moment) -> KeyId? {
   claim if result is some(key) { (key.0, key.1) == class_id }
   claim if result is some(key) {
     state.classes.row(class_id) is some(class)
-      and not class.is_masked(now)
+      and not class.has_mask_on(now)
+      and not class.is_in_window
       and not state.has_window_on(class_id, now)
       and match state.running.row(key) {
         some(run) => run.is_held

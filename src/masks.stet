@@ -42,7 +42,7 @@ fn set_mask(
   class: Str,
   new: NewMask,
 ) -> Response {
-  // The new mask has the window that was asked for, and begins at once by default.
+  // The new mask has the times that were asked for, and begins at once by default.
   claim before save_masks(_, saved_id, masks, now) {
     saved_id == (team, class)
       and masks.last() is some(added)
@@ -64,7 +64,8 @@ fn check_new_mask(class: Class, mask: Mask, now: Moment) -> Need {
   proved require not mask.has_begun
 
   // An open class can be masked at once, whatever masks it has.
-  claim if not class.is_masked(now)
+  claim if not class.is_in_window
+      and not class.has_mask_on(now)
       and mask.from <= now
       and is_readable(mask.from)
       and not (mask.until is some(end) and (end <= now or not is_readable(end))) {
@@ -72,8 +73,8 @@ fn check_new_mask(class: Class, mask: Mask, now: Moment) -> Need {
   }
 
   // Any class can be kept masked until a lift, unless it already is.
-  claim if holds_until_lifted(mask, now) and is_readable(mask.from) {
-    (succeeds and result is :urgent) or any other in class.masks { holds_until_lifted(other, now) }
+  claim if lasts_until_lifted(mask, now) and is_readable(mask.from) {
+    (succeeds and result is :urgent) or any other in class.masks { lasts_until_lifted(other, now) }
   }
 
   // At most two of a class's masks took the room that's kept back: the first to be in effect, and
@@ -94,15 +95,15 @@ fn check_new_mask(class: Class, mask: Mask, now: Moment) -> Need {
   :new_data
 }
 
-// Whether the mask closes a class that no mask holds, or is the first to hold it until a lift.
+// Whether the mask is the only one in effect on its class, or the only one that lasts until a lift.
 fn is_urgent(class: Class, mask: Mask, now: Moment) -> Bool {
-  holds(mask, now) and class.masks.all(other => {
-    not holds(other, now) or (mask.until is none and other.until is not none)
+  is_in_effect(mask, now) and class.masks.all(other => {
+    not is_in_effect(other, now) or (mask.until is none and other.until is not none)
   })
 }
 
 // Whether the mask covers its class from `now` until it's lifted.
-spec fn holds_until_lifted(mask: Mask, now: Moment) -> Bool {
+spec fn lasts_until_lifted(mask: Mask, now: Moment) -> Bool {
   (mask.has_begun or mask.from <= now) and mask.until is none
 }
 
@@ -127,7 +128,7 @@ pub fn check_year(time: Moment) {
 // Whether an ordinary date reader takes the time's year.
 pub fn is_readable(time: Moment) -> Bool { start_of_year_1 <= time < start_of_year_10000 }
 
-fn holds(mask: Mask, now: Moment) -> Bool {
+fn is_in_effect(mask: Mask, now: Moment) -> Bool {
   (mask.has_begun or mask.from <= now) and not (mask.until is some(until) and until <= now)
 }
 
@@ -165,7 +166,7 @@ pub fn refresh(edit state: State, class_id: ClassId, now: Moment) {
 // Gives a class these masks, and tells the team if they and its windows close or reopen it. Both
 // go by `now` and not by their timers, so that it stays closed between two that meet.
 fn save_masks(edit state: State, class_id: ClassId, masks: [Mask], now: Moment) {
-  // The class has each of the masks that isn't over, with its own window, and no others.
+  // The class has each of the masks that isn't over, with its own times, and no others.
   claim state.classes.row(class_id) is some(saved)
     and every mask in masks {
       (mask.until is some(until) and until <= now)
@@ -183,7 +184,7 @@ fn save_masks(edit state: State, class_id: ClassId, masks: [Mask], now: Moment) 
   class.is_in_window = not state.windows_on(class_id, now).is_empty()
   class.masks = masks.map(mask => Mask { ..mask, has_begun: mask.has_begun or mask.from <= now })
 
-  // A whole window may have passed while the server was down, and then both events are due.
+  // A mask may have begun and ended while the server was down, and then both events are due.
   becomes_masked = not was_masked and class.is_closed()
   class.masks.retain(mask => not (mask.until is some(until) and until <= now))
   reopens = (was_masked or becomes_masked) and not class.is_closed()

@@ -26,7 +26,7 @@ test "a mask with no times holds at once, until it's lifted" {
   })
 }
 
-test "a scheduled mask holds for its window, across a crash" {
+test "a scheduled mask holds between its times, across a crash" {
   with_class(team => {
     _ = team.mask("backup", from: 60s, until: 120s)
     kill()
@@ -63,9 +63,9 @@ test "setting the clock back doesn't undo a mask that has begun" {
   })
 }
 
-test "a window has to end in the future, after it begins" {
+test "a mask has to end in the future, after it begins" {
   with_class(team => {
-    for (window, status) in [
+    for (times, status) in [
       (`{"until":"2027-03-01T08:00:00Z"}`, 400),
       (`{"from":"2020-01-01T00:00:00Z","until":"2021-01-01T00:00:00Z"}`, 400),
       (`{"from":"2030-01-01T00:00:00Z","until":"2030-01-01T00:00:00Z"}`, 400),
@@ -73,7 +73,7 @@ test "a window has to end in the future, after it begins" {
       (`{"from":"9999-01-01T00:00:00Z"}`, 201),
       (`{"from":"2020-01-01T00:00:00Z","until":"2027-03-01T10:01:00.0005+01:00"}`, 201),
     ] {
-      expect team.post("/classes/backup/masks", window).status() == status
+      expect team.post("/classes/backup/masks", times).status() == status
     }
 
     expect is_masked(team)

@@ -53,9 +53,10 @@ pub data Class {
 pub fn Class.waiting(self) -> Int { @places - @started }
 pub fn Class.running(self) -> Int { @started - @succeeded - @failed }
 
-// A mask holds from its first instant, even if the timer is late, until the timer removes it.
-pub fn Class.is_masked(self, now: Moment) -> Bool {
-  @is_in_window or @masks.any(mask => mask.has_begun or mask.from <= now)
+// A mask is on its class from its first instant, even if the timer is late, until the timer removes
+// it.
+pub fn Class.has_mask_on(self, now: Moment) -> Bool {
+  @masks.any(mask => mask.has_begun or mask.from <= now)
 }
 
 // Whether the team was last told that the class is masked.
@@ -94,8 +95,8 @@ pub data Window {
   has_begun: Bool = false,
 }
 
-// Like a mask, it holds from its first instant until the timer ends it.
-pub fn Window.holds(self, now: Moment) -> Bool { @has_begun or @from <= now }
+// From then on it covers its classes, even past its `until`, until the timer ends it.
+pub fn Window.has_reached_start(self, now: Moment) -> Bool { @has_begun or @from <= now }
 
 // When the timer next has to begin or end it.
 pub fn Window.next_change(self) -> Moment? {
@@ -209,7 +210,7 @@ pub type State {
 
 pub State is store.Tables
 
-// Returns the ids of the windows that hold on a class, oldest first.
+// Returns the ids of the windows that cover a class, oldest first.
 pub fn State.windows_on(self, class_id: ClassId, now: Moment) -> List<Text> {
   claim result.is_empty() == not @has_window_on(class_id, now)
 
@@ -219,7 +220,7 @@ pub fn State.windows_on(self, class_id: ClassId, now: Moment) -> List<Text> {
       _rest.rows_left().has(id) or not @is_covering(id, class_id, now)
     }
 
-    if row.read(window => window.holds(now)) { ids.push(row.key().1) }
+    if row.read(window => window.has_reached_start(now)) { ids.push(row.key().1) }
   }
 
   ids
@@ -239,7 +240,7 @@ spec fn State.is_covering(self, id: WindowId, class_id: ClassId, now: Moment) ->
 
 // Whether a mask or a window covers the class.
 pub fn State.is_masked(self, class_id: ClassId, class: Class, now: Moment) -> Bool {
-  class.is_masked(now) or not @windows_on(class_id, now).is_empty()
+  class.is_in_window or class.has_mask_on(now) or not @windows_on(class_id, now).is_empty()
 }
 
 pub const database = saved_state.Database<State>.new()

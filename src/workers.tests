@@ -31,7 +31,7 @@ test "a job of an open class runs at once, and its outcome is counted" {
   })
 }
 
-test "when a window closes, the newest job of each key starts, in the order of the keys" {
+test "when a mask ends, the newest job of each key starts, in the order of the keys" {
   with_class(team => {
     _ = team.mask("reindex", until: 1m)
     for i, key in ["c", "a", "c", "d", "b", "a", "c"] { _ = team.submit("reindex", key, "{i}") }

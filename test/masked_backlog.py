@@ -1,5 +1,5 @@
 #!/usr/bin/env python3
-"""Takes the built server through a maintenance window, with real sockets, files and a kill.
+"""Takes the built server through a mask, a backlog and a lift, with real sockets, files and a kill.
 
 One team fills its line with the largest jobs. slow/full_line.sh fills it to its limit.
 """
