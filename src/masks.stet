@@ -9,11 +9,9 @@ import ./access
 import ./events
 import ./room { Need }
 import ./state { Class, ClassId, database, Mask, State }
+import ./times
 
 const max_masks = 100
-
-const start_of_year_1 = Moment.from_seconds(-62_135_596_800)
-const start_of_year_10000 = Moment.from_seconds(253_402_300_800)
 
 pub fn add_routes(edit router: http.Router<Text>) {
   router.write("POST /teams/:team/classes/:class/masks", set_mask)
@@ -67,13 +65,13 @@ fn check_new_mask(class: Class, mask: Mask, now: Moment) -> Need {
   claim if not class.is_in_window
       and not class.has_mask_on(now)
       and mask.from <= now
-      and is_readable(mask.from)
-      and not (mask.until is some(end) and (end <= now or not is_readable(end))) {
+      and times.is_readable(mask.from)
+      and not (mask.until is some(end) and (end <= now or not times.is_readable(end))) {
     succeeds and result is :urgent
   }
 
   // Any class can be kept masked until a lift, unless it already is.
-  claim if lasts_until_lifted(mask, now) and is_readable(mask.from) {
+  claim if lasts_until_lifted(mask, now) and times.is_readable(mask.from) {
     (succeeds and result is :urgent) or any other in class.masks { lasts_until_lifted(other, now) }
   }
 
@@ -86,7 +84,7 @@ fn check_new_mask(class: Class, mask: Mask, now: Moment) -> Need {
     }
   }
 
-  check_times("mask", mask.from, mask.until, now)
+  times.check_span("mask", mask.from, mask.until, now)
   if is_urgent(class, mask, now) { return :urgent }
   if class.masks.size >= max_masks {
     fail error.conflict("The class has too many masks.", code: "too_many_masks")
@@ -106,27 +104,6 @@ fn is_urgent(class: Class, mask: Mask, now: Moment) -> Bool {
 spec fn lasts_until_lifted(mask: Mask, now: Moment) -> Bool {
   (mask.has_begun or mask.from <= now) and mask.until is none
 }
-
-pub fn check_times(noun: Literal, from: Moment, until: Moment?, now: Moment) {
-  check_year(from)
-  end = until else return
-  check_year(end)
-  if end <= from or end <= now {
-    fail error.bad_request(
-      "A {noun} has to end in the future, after it begins.",
-      code: "bad_window",
-    )
-  }
-}
-
-pub fn check_year(time: Moment) {
-  if not is_readable(time) {
-    fail error.bad_request("A time has to be in the years 1 to 9999, in UTC.", code: "bad_window")
-  }
-}
-
-// Whether an ordinary date reader takes the time's year.
-pub fn is_readable(time: Moment) -> Bool { start_of_year_1 <= time < start_of_year_10000 }
 
 fn is_in_effect(mask: Mask, now: Moment) -> Bool {
   (mask.has_begun or mask.from <= now) and not (mask.until is some(until) and until <= now)

@@ -4,11 +4,11 @@ import json { Json }
 import server/http { Created, Request, Response, SignedIn }
 import server/verbs { Verbs }
 import ./access { Insider }
-import ./masks
 import ./occurrences { Stage }
 import ./paging { Page, PageWanted, page_of }
 import ./room { Need }
 import ./state { database, Repeat, RepeatMinutes, State, Window, WindowId }
+import ./times
 
 const max_windows = 100
 
@@ -138,19 +138,17 @@ fn plan(new: NewWindow, now: Moment) -> Window {
   }
 
   from = new.from else now
-  masks.check_times("window", from, new.until, now)
+  times.check_span("window", from, new.until, now)
   window = Window { classes: new.classes, reason: new.reason, from, until: new.until }
   minutes = new.repeat_minutes else return window
-  until = new.until else fail bad_window("A window that repeats needs an end.")
+  until = new.until else fail times.bad_window("A window that repeats needs an end.")
   repeat = Repeat { minutes, length: until - from }
   if repeat.length >= repeat.period() {
-    fail bad_window("A window has to be shorter than its period.")
+    fail times.bad_window("A window has to be shorter than its period.")
   }
 
   Window { ..window, repeat }
 }
-
-fn bad_window(why: error.Sentence) -> error.Error { error.bad_request(why, code: "bad_window") }
 
 // Returns one of the team's windows as it stands at `now`, or fails with 404.
 fn up_to_date(edit state: State, insider: Insider, id: Str, now: Moment) -> (WindowId, Window) {
@@ -221,7 +219,7 @@ fn set_end(edit state: State, insider: Insider, id: Str, until: Moment, now: Mom
       and not (was.until is some(end) and end <= now) {
     succeeds
         == (now < until
-          and masks.is_readable(until)
+          and times.is_readable(until)
           and not (was.repeat is some(it) and was.from + 1m * it.minutes <= until))
       and identical(state.classes, (old state).classes)
       and if succeeds {
@@ -230,10 +228,10 @@ fn set_end(edit state: State, insider: Insider, id: Str, until: Moment, now: Mom
   }
 
   (window_id, window) = in_effect(edit state, insider, id, now)
-  masks.check_year(until)
-  if until <= now { fail bad_window("A window has to end in the future.") }
+  times.check_year(until)
+  if until <= now { fail times.bad_window("A window has to end in the future.") }
   if window.repeat is some(repeat) and window.from + repeat.period() <= until {
-    fail bad_window("An occurrence has to end before the next one begins.")
+    fail times.bad_window("An occurrence has to end before the next one begins.")
   }
 
   state.windows.put(window_id, Window { ..window, until })

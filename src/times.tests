@@ -1,4 +1,3 @@
-// Which years the times of masks and windows may be in.
 import json
 import time
 import server/scenarios { Reply }
