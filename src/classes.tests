@@ -77,7 +77,7 @@ test "jobs that arrive at once are each counted, and the last one is kept" {
 test "a request that's repeated under its idempotency key isn't a merge" {
   with_server(() => {
     team = team_that_waits("ann")
-    careful = TestTeam { ..team, client: team.client.with_header("idempotency-key", "k") }
+    careful = team.with_retry_key("k")
     for _ in 0..2 {
       expect careful.submit("reindex", "orders", "1").status() == 202
     }

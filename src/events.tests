@@ -2,20 +2,12 @@ import runtime
 import tasks
 import server/scenarios { Peers, checkpoint, kill, start, wait }
 import ./fake_runner { FakeRunner }
-import ./scene { TestTeam, new_team, sign_up, with_server }
-
-fn with_class(scene: fn(TestTeam)) {
-  with_server(() => {
-    team = new_team("ann")
-    team.add_class("reindex")
-    scene(team)
-  })
-}
+import ./scene { TestTeam, new_team, sign_up, with_class }
 
 test "a team hears when its class reopens, and then of each job"
     with scenarios, Peers = FakeRunner {} {
-  with_class(team => {
-    expect team.get("/events").int_at("last") == 0
+  with_class("reindex", team => {
+    expect team.last_event() == 0
     began = checkpoint().at
     _ = team.mask("reindex", from: 10s, until: 20s)
     expect team.event_kinds(after: 0) == ["class_masked"]
@@ -34,13 +26,13 @@ test "a team hears when its class reopens, and then of each job"
     _ = team.submit("reindex", "orders")
     wait(30s)
     expect team.event_kinds(after: 3) == ["job_failed", "job_started", "job_succeeded"]
-    expect team.get("/events").int_at("last") == 6
+    expect team.last_event() == 6
     expect team.get("/events?after=6").body == `{"items":[],"last":6,"missed":false}`
   })
 }
 
 test "a class doesn't reopen between masks that overlap or meet" with scenarios {
-  with_class(team => {
+  with_class("reindex", team => {
     for (from, until) in [("01", "03"), ("02", "04"), ("04", "05")] {
       times = json.object()
         .put("from", "2027-03-01T09:{from}:00Z")
@@ -55,7 +47,7 @@ test "a class doesn't reopen between masks that overlap or meet" with scenarios 
 }
 
 test "a client that resumes hears of a mask that passed while the server was down" with scenarios {
-  with_class(team => {
+  with_class("reindex", team => {
     _ = team.mask("reindex", from: 10s, until: 20s)
     kill()
     wait(1m)
@@ -68,7 +60,7 @@ test "a client that resumes hears of a mask that passed while the server was dow
 }
 
 test "a member who is removed hears no more" with scenarios {
-  with_class(team => {
+  with_class("reindex", team => {
     as_bo = TestTeam { client: sign_up("bo"), path: team.path }
     expect as_bo.get("/events").status() == 404
     id = team.add_member("bo")
@@ -106,7 +98,7 @@ test "a team's last 10,000 events are kept, and a client that's further behind i
 }
 
 test "while memory is full, each team keeps its last 100 events" with scenarios {
-  with_class(team => {
+  with_class("reindex", team => {
     quiet = new_team("bo")
     quiet.add_class("reindex")
     _ = quiet.mask("reindex")

@@ -2,16 +2,12 @@
 import tasks
 import server/scenarios { Peers, Reply, becomes_true, checkpoint, kill, set_peer, start, wait }
 import ./fake_runner { FakeRunner, job_time, summary }
-import ./scene { TestTeam, new_team, with_server, with_workers }
+import ./scene { TestTeam, new_team, with_class, with_workers }
 
 with scenarios, Peers = FakeRunner {}, Accepted = AcceptedJobs {}
 
-fn with_class(scene: fn(TestTeam)) {
-  with_server(() => {
-    team = new_team("ann")
-    team.add_class("reindex")
-    always(has_one_running_and_one_waiting, () => scene(team))
-  })
+fn with_watched_class(scene: fn(TestTeam)) {
+  with_class("reindex", team => always(has_one_running_and_one_waiting, () => scene(team)))
 }
 
 // The key of each job that the server has accepted without replacing another, by the job's id.
@@ -34,8 +30,7 @@ fn has_one_running_and_one_waiting() -> Bool {
 
 // Sending this again doesn't submit a second job.
 fn submit_once(team: TestTeam, key: Str, input: Str) -> Reply {
-  client = team.client.with_header("idempotency-key", "{key}-{input}")
-  reply = TestTeam { client, path: team.path }.submit("reindex", key, input)
+  reply = team.with_retry_key("{key}-{input}").submit("reindex", key, input)
   if reply.end is :status(202) and reply.int_at("merged") == 0 {
     Accepted.add(reply.text_at("id"), key)
   }
@@ -53,7 +48,7 @@ fn finish_all_jobs(team: TestTeam) {
 test "whatever fails, no job is lost, counted twice or run beside another of its key"
     with Peers = FakeRunner { answers_early: true } {
   set_time_limit(5m)
-  with_class(team => {
+  with_watched_class(team => {
     simulate(() => {
       _ = submit_once(team, "orders", "1")
       wait(1s)
@@ -73,7 +68,7 @@ test "whatever fails, no job is lost, counted twice or run beside another of its
 
 test "whatever fails, no work begins under a mask, and all that waited is done after it" {
   set_time_limit(5m)
-  with_class(team => {
+  with_watched_class(team => {
     (from, from_date) = (Clock.monotonic() + 2s, Moment.from_ms(checkpoint().at) + 2s)
     _ = team.mask("reindex", from: 2s, until: 20s)
     simulate(() => {
@@ -95,7 +90,7 @@ test "whatever fails, no work begins under a mask, and all that waited is done a
 }
 
 test "when a lift races with submissions, keys still start in the order they came" {
-  with_class(team => {
+  with_watched_class(team => {
     mask = team.mask("reindex")
     for key in ["c", "a", "b"] { _ = team.submit("reindex", key, "old") }
     simulate(only: [], () => {
@@ -196,7 +191,7 @@ test "the same is true when jobs are held, or the mask is lifted before they are
 }
 
 fn check_actions(actions: [Action]) {
-  with_class(team => {
+  with_watched_class(team => {
     var slots = List<Slot>(), mask: Text? = none, is_down = false
     for i, action in actions {
       (was_masked, begun) = (mask is not none, Peers.jobs.size)

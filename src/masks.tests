@@ -1,70 +1,60 @@
 import server/scenarios { kill, move_clock, start, wait }
-import ./scene { TestTeam, new_team, refusal, server_time, with_server }
+import ./scene { TestTeam, refusal, server_time, with_class }
 
 with scenarios
 
-fn with_class(scene: fn(TestTeam)) {
-  with_server(() => {
-    team = new_team("ann")
-    team.add_class("backup")
-    scene(team)
-  })
-}
-
-fn is_masked(team: TestTeam) -> Bool { team.get("/classes/backup").json_at("is_masked") == "true" }
-
 test "a mask with no times holds at once, until it's lifted" {
-  with_class(team => {
-    expect not is_masked(team)
+  with_class("backup", team => {
+    expect not team.is_masked("backup")
     mask = team.mask("backup")
-    expect is_masked(team)
+    expect team.is_masked("backup")
     wait(48h)
-    expect is_masked(team)
+    expect team.is_masked("backup")
     expect team.delete(mask).status() == 204
-    expect not is_masked(team)
+    expect not team.is_masked("backup")
     expect team.delete(mask).status() == 404
   })
 }
 
 test "a scheduled mask holds between its times, across a crash" {
-  with_class(team => {
+  with_class("backup", team => {
     _ = team.mask("backup", from: 60s, until: 120s)
     kill()
     start([])
     wait(55s)
-    expect not is_masked(team)
+    expect not team.is_masked("backup")
     wait(6s)
-    expect is_masked(team)
+    expect team.is_masked("backup")
     wait(54s)
-    expect is_masked(team)
+    expect team.is_masked("backup")
     wait(6s)
-    expect not is_masked(team)
+    expect not team.is_masked("backup")
     expect team.get("/classes/backup").int_at("masks.size") == 0
   })
 }
 
 test "a class is masked while any of its masks holds" {
-  with_class(team => {
+  with_class("backup", team => {
     _ = team.mask("backup", until: 10s)
     longer = team.mask("backup", from: 5s, until: 1h)
     wait(20s)
-    expect is_masked(team)
+    expect team.is_masked("backup")
     _ = team.delete(longer)
-    expect not is_masked(team)
+    expect not team.is_masked("backup")
   })
 }
 
 test "setting the clock back doesn't undo a mask that has begun" {
-  with_class(team => {
+  with_class("backup", team => {
     _ = team.mask("backup", until: 1h)
     move_clock(-2h)
     wait(5s)
-    expect is_masked(team)
+    expect team.is_masked("backup")
   })
 }
 
 test "a mask has to end in the future, after it begins" {
-  with_class(team => {
+  with_class("backup", team => {
     for (times, status) in [
       (`{"until":"2027-03-01T08:00:00Z"}`, 400),
       (`{"from":"2020-01-01T00:00:00Z","until":"2021-01-01T00:00:00Z"}`, 400),
@@ -76,24 +66,24 @@ test "a mask has to end in the future, after it begins" {
       expect team.post("/classes/backup/masks", times).status() == status
     }
 
-    expect is_masked(team)
+    expect team.is_masked("backup")
     wait(62s)
-    expect not is_masked(team)
+    expect not team.is_masked("backup")
   })
 }
 
 test "a class has at most 100 masks, besides urgent ones" {
-  with_class(team => {
+  with_class("backup", team => {
     for _ in 0..100 { _ = team.mask("backup", from: 1h) }
     expect team.send_mask("backup", from: 1h, until: none).status() == 409
     expect team.post("/classes/backup/masks", `{}`).status() == 201
-    expect is_masked(team)
+    expect team.is_masked("backup")
     expect team.post("/classes/backup/masks", `{}`).status() == 409
   })
 }
 
 test "a mask can be prolonged on a class that's at its limit" {
-  with_class(team => {
+  with_class("backup", team => {
     for _ in 0..100 {
       expect team.post("/classes/backup/masks", `{"from":"2030-01-01T00:00:00Z"}`).status() == 201
     }
@@ -107,7 +97,7 @@ test "a mask can be prolonged on a class that's at its limit" {
 }
 
 test "a mask is urgent on a class that only a window covers" {
-  with_class(team => {
+  with_class("backup", team => {
     _ = team.window(["backup"])
     for _ in 0..100 {
       expect team.post("/classes/backup/masks", `{"from":"2030-01-01T00:00:00Z"}`).status() == 201
@@ -139,7 +129,7 @@ test "whatever masks a class has, any can be lifted, and it can be masked at onc
   steps: Steps,
 ) {
   set_time_limit(5m)
-  with_class(team => {
+  with_class("backup", team => {
     for _ in 0..each(98, 100) { _ = team.mask("backup", from: 100h) }
     for step in steps + [:set(:at_once, lasts_briefly: false)] {
       shown = team.get("/classes/backup")
@@ -148,10 +138,10 @@ test "whatever masks a class has, any can be lifted, and it can be masked at onc
         :set(from, lasts_briefly) => {
           length = if lasts_briefly and from is not :much_later { some(20s) } else { none }
           prolongs = length is none and not is_masked_until_lifted(team)
-          is_urgent = (not is_masked(team) or prolongs) and from is :at_once | :in_the_past
+          is_urgent = (not team.is_masked("backup") or prolongs) and from is :at_once | :in_the_past
           status = team.send_mask("backup", delay(from), length).status()
           expect status == if is_urgent or count < 100 { 201 } else { 409 }
-          if is_urgent { expect is_masked(team) }
+          if is_urgent { expect team.is_masked("backup") }
         }
         :lift(back) => {
           id = shown.text_at("masks.{count - 1 - back % count}.id")
@@ -167,7 +157,7 @@ test "whatever masks a class has, any can be lifted, and it can be masked at onc
 
 test "whatever masks a class has, it can be kept masked until a lift" {
   set_time_limit(5m)
-  with_class(team => {
+  with_class("backup", team => {
     from = each(Start.all)
     _ = team.mask("backup", delay(from), each(none, some((delay(from) else 0s) + 61m)))
     if each(false, true) { _ = team.window(["backup"], until: 30m) }
@@ -177,6 +167,6 @@ test "whatever masks a class has, it can be kept masked until a lift" {
     _ = team.post("/classes/backup/masks", `{}`)
     asked = team.last_event()
     wait(2h)
-    expect is_masked(team) and not team.event_kinds(after: asked).has("class_reopened")
+    expect team.is_masked("backup") and not team.event_kinds(after: asked).has("class_reopened")
   })
 }

@@ -2,11 +2,9 @@ import tasks
 import time
 import server/scenarios { Peers, kill, move_clock, set_peer, start, wait }
 import ./fake_runner { FakeRunner, summary }
-import ./scene { TestTeam, refusal, server_time, with_three_classes }
+import ./scene { TestTeam, refusal, server_time, whole_occurrence, with_three_classes }
 
 with scenarios, Peers = FakeRunner {}
-
-const whole_word: List<Text> = ["window_began", "window_drained", "window_ended"]
 
 test "a window drains as its jobs end, through a restart" {
   with_three_classes(team => {
@@ -23,7 +21,7 @@ test "a window drains as its jobs end, through a restart" {
     start([])
     expect team.progress(window) == ("draining", 1)
 
-    last = team.get("/events").int_at("last")
+    last = team.last_event()
     expect team.event_kinds(after: last) == ["job_failed", "window_drained"]
     expect team.progress(window) == ("drained", 0)
 
@@ -31,8 +29,8 @@ test "a window drains as its jobs end, through a restart" {
     expect team.progress(second) == ("draining", 1)
     _ = team.end(second)
     wait(1m)
-    expect team.word_of(second) == ["window_began", "window_ended"]
-    expect team.word_of(window) == ["window_began", "window_drained"]
+    expect team.event_kinds_of(second) == ["window_began", "window_ended"]
+    expect team.event_kinds_of(window) == ["window_began", "window_drained"]
   })
 }
 
@@ -51,7 +49,7 @@ test "a job that the runner never saw keeps a window draining until it's held" {
     wait(9m)
     expect Peers.jobs.is_empty()
     wait(1m)
-    expect summary(Peers.jobs) == ["db="] and team.word_of(window) == whole_word
+    expect summary(Peers.jobs) == ["db="] and team.event_kinds_of(window) == whole_occurrence
   })
 }
 
@@ -66,11 +64,11 @@ test "each of several windows drains when its own classes do" {
     later = team.window(["backup"], from: 1h)
     expect team.progress(later) == ("scheduled", 1)
     wait(5s)
-    expect windows.map(it => team.word_of(it).has("window_drained")) == [true, false, true]
+    expect windows.map(it => team.event_kinds_of(it).has("window_drained")) == [true, false, true]
     wait(1m)
-    expect windows.all(it => team.word_of(it) == whole_word)
+    expect windows.all(it => team.event_kinds_of(it) == whole_occurrence)
     _ = team.delete(later)
-    expect team.word_of(later).is_empty()
+    expect team.event_kinds_of(later).is_empty()
   })
 }
 
@@ -114,7 +112,7 @@ test "a draining window waits for an added class, and drains once when that's dr
     expect heard[0].class == some("reindex")
     wait(1m)
     expect team.get("/classes/reindex").int_at("succeeded") == 1
-    expect team.word_of(window) == ["window_began", "window_drained"]
+    expect team.event_kinds_of(window) == ["window_began", "window_drained"]
   })
 }
 
@@ -145,13 +143,13 @@ test "a drained window takes no class that has a job at work, until that has end
     _ = team.delete(second)
     wait(1m)
     expect Peers.jobs.size == if is_held { 0 } else { 1 }
-    expect team.word_of(window) == ["window_began", "window_drained"]
+    expect team.event_kinds_of(window) == ["window_began", "window_drained"]
   })
 }
 
 // ## Repeats
 
-test "a window recurs, and gives its word each time" {
+test "a window recurs, and gives its events each time" {
   with_three_classes(team => {
     window = team.window(["backup"], from: -30s, until: 20s, repeat_minutes: 1)
     for _ in 0..3 {
@@ -163,7 +161,8 @@ test "a window recurs, and gives its word each time" {
 
     _ = team.delete(window)
     wait(5m)
-    expect team.word_of(window) == whole_word + whole_word + whole_word + whole_word
+    expect team.event_kinds_of(window)
+      == whole_occurrence + whole_occurrence + whole_occurrence + whole_occurrence
   })
 }
 
@@ -219,7 +218,7 @@ test "moving or ending an occurrence leaves the later ones as planned" {
     expect shows(team, window, "drained", "01-20T02:00", "01-20T04:00")
     wait(61s)
     expect not team.is_masked("backup")
-    expect team.word_of(window) == whole_word + whole_word + whole_word
+    expect team.event_kinds_of(window) == whole_occurrence + whole_occurrence + whole_occurrence
   })
 }
 

@@ -1,17 +1,9 @@
 // What reaches the runner during a mask, if calls to it were going wrong as the mask began.
 import server/scenarios { Peers, becomes_true, heal_network, set_peer, wait }
 import ./fake_runner { FakeRunner, summary }
-import ./scene { TestTeam, cut_off_runner, new_team, with_server }
+import ./scene { cut_off_runner, with_class }
 
 with scenarios, Peers = FakeRunner {}
-
-fn with_class(scene: fn(TestTeam)) {
-  with_server(() => {
-    team = new_team("ann")
-    team.add_class("reindex")
-    scene(team)
-  })
-}
 
 type Outage = refuses | is_cut_off | stalls | hangs_up | is_busy
 
@@ -38,7 +30,7 @@ test "once a mask is five seconds old, the end of an outage sends the runner no 
   after_mask: SecondsAfter,
 ) {
   set_time_limit(5m)
-  with_class(team => {
+  with_class("reindex", team => {
     begin(each(Outage.all))
     _ = team.submit("reindex", "orders")
     wait(1s * before_mask)
@@ -56,9 +48,9 @@ test "once a mask is five seconds old, the end of an outage sends the runner no 
 // The mask begins before the job's second try is due.
 test "whatever fails, a job that's held doesn't run until its class reopens" {
   set_time_limit(5m)
-  with_class(team => {
+  with_class("reindex", team => {
     mask = team.mask("reindex", from: 500ms)
-    careful = TestTeam { ..team, client: team.client.with_header("idempotency-key", "k") }
+    careful = team.with_retry_key("k")
     simulate(() => {
       _ = careful.submit("reindex", "orders")
       wait(2s)

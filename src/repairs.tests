@@ -3,7 +3,7 @@ import json
 import tasks
 import server/scenarios { Peers, becomes_true, kill, set_peer, start, wait }
 import ./fake_runner { FakeRunner, job_time, summary }
-import ./scene { HeardEvent, TestTeam, refusal, server_time, with_three_classes }
+import ./scene { HeardEvent, TestTeam, refusal, server_time, whole_occurrence, with_three_classes }
 
 with scenarios, Peers = FakeRunner {}
 
@@ -16,7 +16,7 @@ data Coverage { after: Int = 0, classes: List<Text> }
 
 // Each occurrence begins, perhaps drains, and ends. No job of its classes starts once it has begun,
 // and none is heard of once it has drained. Nor does one of them reopen before the end is told.
-fn expect_orderly_word(heard: [HeardEvent], window: Str, history: [Coverage]) {
+fn expect_orderly_events(heard: [HeardEvent], window: Str, history: [Coverage]) {
   var said: Text = "window_ended"
   for i, event in heard {
     classes = history.last_where(it => it.after <= i)?.classes else panic("it began with some")
@@ -38,40 +38,35 @@ fn expect_orderly_word(heard: [HeardEvent], window: Str, history: [Coverage]) {
   expect said == "window_ended"
 }
 
-// Sending a request as this client again doesn't do it twice.
-fn once(team: TestTeam, key: Str) -> TestTeam {
-  TestTeam { ..team, client: team.client.with_header("idempotency-key", key) }
-}
-
 test "whatever fails, a window drains once, and then no job of its classes is at work" {
   set_time_limit(5m)
   with_three_classes(team => {
     classes: List<Text> = ["backup", "reindex"]
     body = `{"classes":["backup","reindex"],"reason":"New disks"}`
     simulate(() => {
-      _ = once(team, "backup").submit("backup", "db")
+      _ = team.with_retry_key("backup").submit("backup", "db")
       _ = tasks.all(
-        () => once(team, "reindex").submit("reindex", "orders"),
-        () => once(team, "window").post("/windows", body),
+        () => team.with_retry_key("reindex").submit("reindex", "orders"),
+        () => team.with_retry_key("window").post("/windows", body),
       )
       wait(11s)
     })
 
-    window = "/windows/{once(team, "window").post("/windows", body).text_at("id")}"
+    window = "/windows/{team.with_retry_key("window").post("/windows", body).text_at("id")}"
     expect becomes_true(15m, () => team.progress(window) == ("drained", 0))
     expect not is_at_work(classes)
 
     begun = Peers.jobs.size
-    expect once(team, "backup").submit("backup", "db").status() == 202
-    expect once(team, "reindex").submit("reindex", "orders").status() == 202
+    expect team.with_retry_key("backup").submit("backup", "db").status() == 202
+    expect team.with_retry_key("reindex").submit("reindex", "orders").status() == 202
     wait(2m)
     expect Peers.jobs.size == begun
 
     _ = team.delete(window)
     wait(1m)
     expect summary(Peers.jobs).sorted() == ["db=", "orders="]
-    expect team.word_of(window) == ["window_began", "window_drained", "window_ended"]
-    expect_orderly_word(team.events(after: 0), window, [Coverage { classes }])
+    expect team.event_kinds_of(window) == whole_occurrence
+    expect_orderly_events(team.events(after: 0), window, [Coverage { classes }])
   })
 }
 
@@ -92,7 +87,7 @@ test "when callers move an end as it arrives, the window either goes on unbroken
     }
 
     wait(1m)
-    expect team.word_of(window) == ["window_began", "window_drained", "window_ended"]
+    expect team.event_kinds_of(window) == whole_occurrence
     expect Peers.jobs.size == 1
   })
 }
@@ -122,7 +117,7 @@ test "whatever fails, a change to a window is whole, and a drained one gains no 
     wait(2m)
     if is_changed { expect Peers.jobs.size == begun }
     expect team.waiting("backup") == ["db=+0"]
-    expect team.word_of(window) == ["window_began", "window_drained"]
+    expect team.event_kinds_of(window) == ["window_began", "window_drained"]
   })
 }
 
@@ -143,8 +138,8 @@ test "when callers change a window's classes at once, one list wins, and a class
     for class in ["reindex", "reports"] { expect team.is_masked(class) == classes.has(class) }
 
     _ = team.delete(window)
-    expect team.word_of(window) == ["window_began", "window_drained", "window_ended"]
-    expect_orderly_word(team.events(after: 0), window, [Coverage { classes: ["backup"] }])
+    expect team.event_kinds_of(window) == whole_occurrence
+    expect_orderly_events(team.events(after: 0), window, [Coverage { classes: ["backup"] }])
   })
 }
 
@@ -337,7 +332,7 @@ fn check_actions(actions: [Action]) {
 
     _ = team.mask("reports")  // so that there's an event to read
     heard = team.events(after: 0)
-    for window in model.windows { expect_orderly_word(heard, window.path, window.history) }
+    for window in model.windows { expect_orderly_events(heard, window.path, window.history) }
     for class in Class.all {
       told = heard.filter(event => event.class == some(class.name) and event.job is none)
       expect told.chunks(2)

@@ -49,6 +49,20 @@ pub fn TestTeam.add_member(self, name: Str) -> Text {
   @post("/members", json.object().put("name", name).finish()).text_at("id")
 }
 
+// Returns the team as a client that sends this idempotency key, so that a retry isn't done twice.
+pub fn TestTeam.with_retry_key(self, key: Str) -> TestTeam {
+  TestTeam { ..self, client: @client.with_header("idempotency-key", key) }
+}
+
+// Runs a scene in which Ann's team has one class.
+pub fn with_class(name: Str, scene: fn(TestTeam)) {
+  with_server(() => {
+    team = new_team("ann")
+    team.add_class(name)
+    scene(team)
+  })
+}
+
 // Runs a scene in which Ann's team has the classes backup, reindex and reports.
 pub fn with_three_classes(scene: fn(TestTeam)) {
   with_workers(32, () => {
@@ -158,8 +172,11 @@ pub fn TestTeam.event_kinds(self, after: Int) -> List<Text> {
   @events(after).map(event => event.kind)
 }
 
+// The kinds of the events of an occurrence that drains.
+pub const whole_occurrence: List<Text> = ["window_began", "window_drained", "window_ended"]
+
 // Returns the kinds of the events about the window that has this path.
-pub fn TestTeam.word_of(self, window: Str) -> List<Text> {
+pub fn TestTeam.event_kinds_of(self, window: Str) -> List<Text> {
   told =
     @events(after: 0).filter(event => event.window is some(it) and window == "/windows/{it.id}")
   told.map(event => event.kind)

@@ -138,7 +138,7 @@ test "a stranger who adds and removes an account doesn't spoil its retries in an
   with_server(() => {
     (team, stranger) = (new_team("ann"), new_team("bo"))
     team.add_class("reindex")
-    careful = TestTeam { ..team, client: team.client.with_header("idempotency-key", "k") }
+    careful = team.with_retry_key("k")
     first = careful.post("/classes/reindex/masks", `{}`)
 
     _ = stranger.delete("/members/{stranger.add_member("ann")}")

@@ -1,6 +1,6 @@
 import server/scenarios { Peers, kill, move_clock, start, wait }
 import ./fake_runner { FakeRunner, summary }
-import ./scene { TestTeam, new_team, refusal, server_time, with_three_classes }
+import ./scene { TestTeam, new_team, refusal, server_time, whole_occurrence, with_three_classes }
 
 with scenarios, Peers = FakeRunner {}
 
@@ -39,7 +39,7 @@ test "a window masks its classes until it's deleted, and no others" {
     wait(1s)
     expect summary(Peers.jobs) == ["march=", "a=2", "b=1"]
     expect team.get(window).status() == 404 and team.delete(window).status() == 404
-    expect team.word_of(window) == ["window_began", "window_drained", "window_ended"]
+    expect team.event_kinds_of(window) == whole_occurrence
     for event in team.events(after: 0).filter(event => event.kind.starts_with("window")) {
       expect event.window?.reason == some("New disks") and event.class is none
     }
@@ -140,7 +140,7 @@ test "a window that's refused changes nothing" {
     }
 
     expect not team.is_masked("backup") and team.get("/windows").int_at("items.size") == 0
-    expect team.get("/events").int_at("last") == 0
+    expect team.last_event() == 0
   })
 }
 
@@ -194,7 +194,7 @@ test "a team has at most 100 windows, which are listed oldest first, and aren't 
 test "a retry makes no second window" {
   with_three_classes(team => {
     (script, _) = team.new_script("repairs")
-    careful = TestTeam { ..script, client: script.client.with_header("idempotency-key", "k") }
+    careful = script.with_retry_key("k")
     body = `{"classes":["backup"],"reason":"r"}`
     expect careful.post("/windows", body).body == careful.post("/windows", body).body
     expect team.get("/windows").int_at("items.size") == 1
@@ -216,7 +216,7 @@ test "moving a window's end, earlier or later, keeps its classes masked until th
     expect Peers.jobs.is_empty()
     wait(2s)
     expect Peers.jobs.size == 1 and events_of(team, "reindex") == ["class_masked", "class_reopened"]
-    expect team.word_of(window) == ["window_began", "window_drained", "window_ended"]
+    expect team.event_kinds_of(window) == whole_occurrence
     expect team.move_end(window, until + 1h).status() == 404 and team.end(window).status() == 404
   })
 }
@@ -342,7 +342,7 @@ test "a change's `until` is checked before its classes are looked up" {
 test "a retry of a change gets its first reply, though the window is gone" {
   with_three_classes(team => {
     window = team.window(["backup"])
-    careful = TestTeam { ..team, client: team.client.with_header("idempotency-key", "k") }
+    careful = team.with_retry_key("k")
     first = careful.cover(window, ["backup"])
     expect first.status() == 200 and first.text_at("state") == "drained"
 

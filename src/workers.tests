@@ -1,22 +1,14 @@
 import server/scenarios { Peers, heal_network, kill, set_peer, start, wait }
 import ./fake_runner { FakeRunner, long_job_time, summary }
-import ./scene { TestTeam, cut_off_runner, new_team, with_server, with_workers }
+import ./scene { TestTeam, cut_off_runner, new_team, with_class, with_workers }
 
 // The server has eight workers, so a team gets two.
 with scenarios, Peers = FakeRunner {}
 
-fn with_class(scene: fn(TestTeam)) {
-  with_server(() => {
-    team = new_team("ann")
-    team.add_class("reindex")
-    scene(team)
-  })
-}
-
 fn count(team: TestTeam, name: Str) -> Int { team.get("/classes/reindex").int_at(name) }
 
 test "a job of an open class runs at once, and its outcome is counted" {
-  with_class(team => {
+  with_class("reindex", team => {
     id = team.submit("reindex", "orders", "good").text_at("id")
     _ = team.submit("reindex", "users", "bad")
     wait(100ms)
@@ -32,7 +24,7 @@ test "a job of an open class runs at once, and its outcome is counted" {
 }
 
 test "when a mask ends, the newest job of each key starts, in the order of the keys" {
-  with_class(team => {
+  with_class("reindex", team => {
     _ = team.mask("reindex", until: 1m)
     for i, key in ["c", "a", "c", "d", "b", "a", "c"] { _ = team.submit("reindex", key, "{i}") }
     wait(59s)
@@ -45,7 +37,7 @@ test "when a mask ends, the newest job of each key starts, in the order of the k
 }
 
 test "a job that started before a mask runs to its end, and the next one waits" {
-  with_class(team => {
+  with_class("reindex", team => {
     _ = team.submit("reindex", "orders", "1")
     wait(1s)
     mask = team.mask("reindex")
@@ -60,7 +52,7 @@ test "a job that started before a mask runs to its end, and the next one waits" 
 }
 
 test "a mask on one class doesn't stop another" {
-  with_class(team => {
+  with_class("reindex", team => {
     team.add_class("backup")
     _ = team.mask("reindex")
     for class in ["reindex", "backup"] { _ = team.submit(class, "orders", class) }
@@ -70,7 +62,7 @@ test "a mask on one class doesn't stop another" {
 }
 
 test "jobs that arrive while their key is running merge behind it" {
-  with_class(team => {
+  with_class("reindex", team => {
     for input in ["1", "2", "3"] {
       _ = team.submit("reindex", "orders", input)
       wait(1s)
@@ -83,7 +75,7 @@ test "jobs that arrive while their key is running merge behind it" {
 }
 
 test "a team with a backlog doesn't hold up another" {
-  with_class(team => {
+  with_class("reindex", team => {
     for i in 0..20 { _ = team.submit("reindex", "{i}") }
     other = new_team("bo")
     other.add_class("report")
@@ -94,7 +86,7 @@ test "a team with a backlog doesn't hold up another" {
 }
 
 test "after a crash, a running job keeps its key until the runner reports its end" {
-  with_class(team => {
+  with_class("reindex", team => {
     _ = team.submit("reindex", "orders", "1")
     wait(1s)
     _ = team.submit("reindex", "orders", "2")
@@ -108,7 +100,7 @@ test "after a crash, a running job keeps its key until the runner reports its en
 }
 
 test "an answer that isn't a report doesn't end a job" {
-  with_class(team => {
+  with_class("reindex", team => {
     set_peer("runner", :status(each(200, 204, 401, 404, 500)))
     _ = team.submit("reindex", "orders")
     wait(5m)
@@ -121,7 +113,7 @@ test "an answer that isn't a report doesn't end a job" {
 
 test "a runner may answer 202, and report when it's asked again"
     with Peers = FakeRunner { answers_early: true } {
-  with_class(team => {
+  with_class("reindex", team => {
     _ = team.submit("reindex", "orders")
     wait(9s)
     expect count(team, "running") == 1
@@ -131,7 +123,7 @@ test "a runner may answer 202, and report when it's asked again"
 }
 
 test "a job that hadn't reached the runner when a mask began is held, and frees its worker" {
-  with_class(team => {
+  with_class("reindex", team => {
     set_peer("runner", :down)
     for key in ["b", "a", "c"] { _ = team.submit("reindex", key) }
     wait(5s)
@@ -151,7 +143,7 @@ test "a job that hadn't reached the runner when a mask began is held, and frees 
 }
 
 test "a held job goes on when its class reopens, though nothing is waiting" {
-  with_class(team => {
+  with_class("reindex", team => {
     set_peer("runner", :down)
     _ = team.submit("reindex", "orders")
     wait(1s)
@@ -165,7 +157,7 @@ test "a held job goes on when its class reopens, though nothing is waiting" {
 }
 
 test "a job that began before a mask and a crash is seen to end during the mask" {
-  with_class(team => {
+  with_class("reindex", team => {
     _ = team.submit("reindex", "orders")
     wait(1s)
     _ = team.mask("reindex")
@@ -177,7 +169,7 @@ test "a job that began before a mask and a crash is seen to end during the mask"
 }
 
 test "a job isn't sent when the runner's machine comes back during a mask" {
-  with_class(team => {
+  with_class("reindex", team => {
     cut_off_runner()
     _ = team.submit("reindex", "orders")
     wait(1s)
@@ -190,7 +182,7 @@ test "a job isn't sent when the runner's machine comes back during a mask" {
 }
 
 test "a job isn't held while a call may still bring it to the runner" {
-  with_class(team => {
+  with_class("reindex", team => {
     set_peer("runner", :late(20s))  // as from a gateway that gives up, but passes the call on
     _ = team.submit("reindex", "orders")
     wait(100ms)
