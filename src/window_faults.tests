@@ -1,4 +1,4 @@
-// What a team relies on during a repair, as it and the runner see it while things fail and race.
+// The rules on windows, as the runner and the clients see them while things fail and race.
 import json
 import tasks
 import server/scenarios { Peers, becomes_true, kill, set_peer, start, wait }

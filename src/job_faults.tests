@@ -1,4 +1,5 @@
-// The rules as the runner and the clients see them, while things fail and race.
+// The rules on jobs, masks and workers, as the runner and the clients see them while things fail
+// and race.
 import tasks
 import server/scenarios { Peers, Reply, becomes_true, checkpoint, kill, set_peer, start, wait }
 import ./fake_runner { FakeRunner, job_time, summary }
