@@ -48,33 +48,41 @@ pub fn reader(state: State, caller: SignedIn<Text>, team: Str) -> Insider {
 // Use this inside a change, so that a proof of the rules knows who it's for.
 pub fn writer(state: State, tx: Tx, team: Str) -> Insider { insider(state, tx.user_id, team) }
 
+pub type Change = saved_state.EditWith<State, Insider, (Need, Response)>
+
 // Makes a change for a caller who has a seat in the team, if there's room for what it says it
 // needs.
 pub inline fn write(
   request: Request,
   caller: SignedIn<Text>,
   team: Str,
-  change: saved_state.EditWith<State, Insider, (Need, Response)>,
+  change: Change,
 ) -> Response {
   // A retry gets its stored reply and skips the change, so the seat is checked here too.
   _ = reader(database.state(), caller, team)
   free = room.measure()
   database.write(request, caller, (state, tx) => {
-    (need, response) = change(edit state, edit tx, writer(state, tx, team))
-    if need is :urgent { tx.allow_when_full() }
-    free.admit(if need is :urgent { :history } else { need })
+    (need, response) = make(change, edit state, edit tx, team)
+
+    // An urgent change always has room, but `database.write` stores its reply too, which may not.
+    free.admit(if need is :urgent { :urgent_reply } else { need })
     response
   }) catch refusal {
-    // `write` also stores the reply, for a retry. If there's no room for that, or the caller has
-    // too many, an urgent change goes ahead without it.
+    // Nothing was saved. If that was for lack of room, or because the caller has too many stored
+    // replies, an urgent change is made by `database.change`, which stores none.
     if refusal.status is not 429 | 507 { fail refusal }
     database.change(caller, (state, tx) => {
-      (need, response) = change(edit state, edit tx, writer(state, tx, team))
-      if need is not :urgent { fail refusal }
-      tx.allow_when_full()
-      response
+      (need, response) = make(change, edit state, edit tx, team)
+      if need is :urgent { response } else { fail refusal }
     })
   }
+}
+
+// A change only says what room it needs once it has been made, so refusing it undoes it.
+inline fn make(change: Change, edit state: State, edit tx: Tx, team: Str) -> (Need, Response) {
+  (need, response) = change(edit state, edit tx, writer(state, tx, team))
+  if need is :urgent { tx.allow_when_full() }
+  (need, response)
 }
 
 fn insider(state: State, caller_id: Str, team: Str) -> Insider {

@@ -112,7 +112,7 @@ fn listen(
 ) {
   claim before news(seen, told_team, _) { told_team == team and seen.seats.has((team, caller.id)) }
 
-  if not room.can_hold_listener() and not has_news(caller, team, wanted.after) {
+  if not room.can_hold(:listener) and not has_news(caller, team, wanted.after) {
     fail error.new(503, "there's no room for another listener", code: "memory")
   }
 

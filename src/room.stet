@@ -3,9 +3,15 @@
 // The store refuses even those changes once 77% of the memory limit is in lasting use, of which
 // listeners may take 7%. So other changes stop short of that, and sooner by as much as the urgent
 // ones may yet add.
+//
+// There are two measures here, each a percentage of the limit. *Lasting* use is the saved data and
+// what's kept back, and decides what may be saved. *Momentary* use has nothing kept back, but
+// counts what requests and calls hold, and decides how many of those there may be.
 import error
 import runtime
 import ./state { database }
+
+// ## Lasting use
 
 // For two urgent masks, and for the class's entries in the indexes.
 const bytes_per_class = 640
@@ -17,40 +23,43 @@ const max_bytes_per_event = 656
 // A window's events have its reason, which can make them twice as large.
 const bytes_per_team_with_windows = 65_536
 
-// What a change does to memory. It's refused once this percentage of the limit is used or kept
-// back.
-pub table Need | percent: Int? {
+// What a change does to memory, and the lasting use from which it's refused.
+pub table Need | lasting_percent: Int? {
   new_data     | 65
   replacement  | 67  // of a row, by one that's no larger
-  history      | 67  // older events, and the stored reply to an urgent change
+  urgent_reply | 67  // the reply that's stored with an urgent change, for a retry
+  old_events   | 67  // more than the events that a team always keeps
   session      | 70  // It may take one to lift a mask.
   removal      | none
   urgent       | none  // a lift, an urgent mask, or a change to a window that adds no class
 }
 
+// Events that may take this much are trimmed as soon as there's no room for new data.
+const large_events_percent = 10
+
 // How full the server was at one moment. A change can't look for itself.
-pub type Room { percent_taken: Int, percent_for_events: Int }
+pub type Room { lasting_percent: Int, events_percent: Int }
 
 pub fn measure() -> Room {
-  (some(limit), some(in_use)) = (runtime.read(:memory_limit), runtime.read(:memory_long_lived))
-    else return Room { percent_taken: 0, percent_for_events: 0 }  // There's no limit.
+  (some(limit), some(long_lived)) = (runtime.read(:memory_limit), runtime.read(:memory_long_lived))
+    else return Room { lasting_percent: 0, events_percent: 0 }  // There's no limit.
   state = database.state()
   kept_back = state.classes.size() * bytes_per_class
     + state.teams.size() * bytes_per_team
     + min(state.windows.size(), state.teams.size()) * bytes_per_team_with_windows
   Room {
-    percent_taken: (in_use + kept_back) * 100 / limit,
-    percent_for_events: state.events.size() * max_bytes_per_event * 100 / limit,
+    lasting_percent: (long_lived + kept_back) * 100 / limit,
+    events_percent: state.events.size() * max_bytes_per_event * 100 / limit,
   }
 }
 
 pub fn Room.has(self, need: Need) -> Bool {
-  not (need.percent is some(most) and most <= @percent_taken)
+  not (need.lasting_percent is some(most) and most <= @lasting_percent)
 }
 
 // Events never go by themselves, so they mustn't be what keeps new jobs out.
 pub fn Room.has_too_many_events(self) -> Bool {
-  not @has(:history) or (not @has(:new_data) and @percent_for_events >= 10)
+  not @has(:old_events) or (not @has(:new_data) and @events_percent >= large_events_percent)
 }
 
 // Fails as the store does when it's full.
@@ -60,14 +69,16 @@ pub fn Room.admit(self, need: Need) {
   }
 }
 
-// Once 87% of the limit is in use, counting what requests hold, the runtime stops even urgent ones.
-pub fn can_hold_listener() -> Bool { is_use_under(80) }
+// ## Momentary use
 
-// From about 60%, the library's queue begins only a few calls at a time.
-pub fn can_hold_every_call() -> Bool { is_use_under(50) }
+// What takes memory while it's under way, and the momentary use from which there's no room for it.
+pub table Load | momentary_percent: Int {
+  every_call   | 50  // From about 60%, the library's queue begins only a few calls at a time.
+  listener     | 80  // From 87%, the runtime stops even urgent requests.
+}
 
-fn is_use_under(percent: Int) -> Bool {
-  (some(limit), some(in_use)) =
+pub fn can_hold(load: Load) -> Bool {
+  (some(limit), some(momentary)) =
     (runtime.read(:memory_limit), runtime.read(:memory)) else return true
-  in_use * 100 / limit < percent
+  momentary * 100 / limit < load.momentary_percent
 }

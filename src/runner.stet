@@ -91,7 +91,10 @@ pub fn Runner.ask_about(self, job: Job) -> Outcome? {
 // Fails if the call has to give way to another job's.
 fn Runner.send(self, job: Job, call: web.Request) -> web.SendResult {
   sent = tasks.cancel_when(() => @api.send(path_of(job), call), crowding.wait_until_turn_ends)
-  if sent is :canceled(_) and not tasks.is_canceled() { fail jobs.again_in(crowding.round) }
+  if sent is :canceled(_) and not tasks.is_canceled() {
+    fail jobs.again_in(crowding.wait_after_giving_way)
+  }
+
   sent
 }
 
