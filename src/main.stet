@@ -12,19 +12,21 @@ import ./access
 import ./accounts
 import ./classes
 import ./events
+import ./job_lists
 import ./keys
 import ./line
 import ./masks
 import ./occurrences
 import ./runner { Runner }
 import ./state { database, Job }
+import ./submissions
 import ./teams
 import ./turns { Turns }
 import ./windows
 import ./workers { Workers }
 
 // Every job comes from a request to submit it.
-claim never uses Job.new except [classes.submit_job]
+claim never uses Job.new except [submissions.submit_job]
 
 // A job only gets a worker by a turn.
 claim never uses line.start except [Turns.give_worker]
@@ -56,6 +58,8 @@ fn add_routes(edit router: http.Router<Text>) {
   // A team's scripts may use these routes as well as its members.
   router.with(http.Options { caller_kinds: ["_", "team_key"] }, group => {
     classes.add_routes(edit group)
+    submissions.add_routes(edit group)
+    job_lists.add_routes(edit group)
     masks.add_routes(edit group)
     windows.add_routes(edit group)
     events.add_routes(edit group)

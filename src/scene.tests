@@ -49,6 +49,14 @@ pub fn TestTeam.add_member(self, name: Str) -> Text {
   @post("/members", json.object().put("name", name).finish()).text_at("id")
 }
 
+// Returns a team whose jobs stay waiting in the class "reindex".
+pub fn team_that_waits(name: Str) -> TestTeam {
+  team = new_team(name)
+  team.add_class("reindex")
+  _ = team.mask("reindex")
+  team
+}
+
 // Returns the team as a client that sends this idempotency key, so that a retry isn't done twice.
 pub fn TestTeam.with_retry_key(self, key: Str) -> TestTeam {
   TestTeam { ..self, client: @client.with_header("idempotency-key", key) }
