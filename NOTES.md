@@ -7,8 +7,8 @@ None.
 1. A key has at most one job running and at most one waiting.
 2. No job starts while a mask or a window covers its class, though one that started before that runs
    to its end. From when a window is said to be drained until that occurrence ends, no job of its
-   classes is at work, or reaches the runner. Within README.md's limit on late jobs, the end of an
-   outage sends the runner no new work under a mask or a drained window, even after a crash.
+   classes is at work, or reaches the runner. Within OPERATING.md's limit on late jobs, the end of
+   an outage sends the runner no new work under a mask or a drained window, even after a crash.
 3. When jobs merge, the newest input is kept, and the merged count goes up by exactly the number
    replaced.
 4. A class's waiting jobs start in the order in which their keys were first submitted.

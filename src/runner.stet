@@ -1,4 +1,4 @@
-// The platform's runner, which is the service that does the work. README.md has its protocol.
+// The platform's runner, which is the service that does the work. OPERATING.md has its protocol.
 import error
 import json { Json, RawJson }
 import tasks

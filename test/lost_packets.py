@@ -12,7 +12,7 @@ import time
 sys.dont_write_bytecode = True
 from lossy import LossyPlatform, side_by_side
 
-LIMIT = 10  # seconds, as in README.md when TLS isn't held up
+LIMIT = 10  # seconds, as in OPERATING.md when TLS isn't held up
 
 LOSSES = {
     "everything": {},

@@ -9,7 +9,7 @@ import sys
 sys.dont_write_bytecode = True
 from service import PORT, TOP, wait_until
 
-sections = (TOP / "README.md").read_text().split("## Running it")[1].split("\n## Routes")[0]
+sections = (TOP / "README.md").read_text().split("\n## Running it")[1].split("\n## Routes")[0]
 example = "\n".join(line[4:] for line in sections.splitlines() if line.startswith("    "))
 example = example.replace(":8080", f":{PORT}").replace(":9090", f":{PORT + 1}")
 os.mkdir("tmp")
