@@ -12,8 +12,8 @@ until the new limits allow it. While the runner answers, each job's end is still
 about a minute.
 
 ## Warnings
-- **Keep `POST /join` away from the open internet.** Anyone who can reach it may sign up, so
-  strangers could slowly fill memory until new jobs and logins get 507.
+- **Keep `POST /join` away from the open internet.** Anyone who can reach it may sign up, and
+  accounts have no limit, so strangers could slowly fill memory until new jobs and logins get 507.
 - **A clock that runs ahead uses up scheduled masks and occurrences for good,** even if it's soon
   set right. Teams then have to plan them again.
 - **A full disk can refuse even lifts and urgent masks,** so keep room on the one that holds `DATA`.
